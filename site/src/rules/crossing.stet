@@ -17,6 +17,8 @@ pub type Time = Int where 0 <= it <= 3_600_000
 pub data Crossing { from: Place, to: Place, party: Party, starts: Time, ends: Time }
   where from != to and starts < ends
 
+pub fn Crossing.has(self, tourist: Int) -> Bool { @party.any(member => member == tourist) }
+
 // How many heads this crossing adds to a place.
 pub fn Crossing.change(self, place: Place) -> Int {
   if place == @to { @party.size } else if place == @from { -@party.size } else { 0 }
@@ -38,8 +40,11 @@ pub fn tally(group: GroupSize, crossings: [Crossing], place: Place) -> Int {
 // No list of crossings can lose a tourist or invent one.
 pub proof fn tallies_add_up(group: GroupSize, crossings: [Crossing]) {
   require crossings.size <= most_crossings
-  spec indoors = tally(group, crossings, :rose) + tally(group, crossings, :sun)
-    + tally(group, crossings, :fern) + tally(group, crossings, :moon)
+
+  spec indoors = tally(group, crossings, :rose)
+    + tally(group, crossings, :sun)
+    + tally(group, crossings, :fern)
+    + tally(group, crossings, :moon)
   claim indoors + tally(group, crossings, :lawn) == group
 
   if crossings.size > 0 { tallies_add_up(group, crossings[..crossings.size - 1]) }

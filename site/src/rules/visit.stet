@@ -1,0 +1,119 @@
+// A visit is everything that one group does at one castle. Its claims are the game's rules, and
+// `send` is the only way to add to it, so the code that plans a visit can't break them.
+import ./castle { Castle }
+import ./crossing { Crossing, GroupSize, Time, most_crossings, tally }
+import ./place { Place }
+import ./whereabouts { whereabouts }
+
+// An answer is one digit for each tower.
+pub const tower_capacity = 9
+
+// Nobody is over a bridge or through a door in less time than this, in milliseconds.
+pub const quickest_crossing = 1000
+
+pub type Visit {
+  pub readonly castle: Castle,
+  pub readonly group: GroupSize,
+  pub readonly crossings: List<Crossing>,
+  // When the last tourist stops moving.
+  pub readonly finishes: Time,
+  // Where each tourist is then.
+  pub readonly last_places: List<Place>,
+}
+  claim @crossings.size <= most_crossings and @last_places.size == @group
+  // No count goes below zero, and no tower holds more than an answer can say.
+  claim every n in 0..=@crossings.size {
+    every place: Place { is_possible(place, tally(@group, @crossings[..n], place)) }
+  }
+  // Every crossing is by a door or a bridge, takes long enough to be seen, and is over in time.
+  claim every crossing in @crossings {
+    @castle.joins(crossing.from, crossing.to)
+      and crossing.starts + quickest_crossing <= crossing.ends <= @finishes
+  }
+  // Everyone sets off from the place where they were standing.
+  claim every crossing in @crossings {
+    every tourist in 0..@group {
+      if crossing.has(tourist) {
+        whereabouts(@crossings, tourist, crossing.starts - 1) == :at(crossing.from)
+      }
+    }
+  }
+  // Someone who counts every crossing ends with the number of tourists who are really there.
+  claim every place: Place {
+    @last_places.count(last => last == place) == tally(@group, @crossings, place)
+  }
+  claim every tourist in 0..@group {
+    every time: Int {
+      if time >= @finishes {
+        whereabouts(@crossings, tourist, time) == :at(@last_places[tourist])
+      }
+    }
+  }
+
+spec fn is_possible(place: Place, count: Int) -> Bool {
+  count >= 0 and (place == :lawn or count <= tower_capacity)
+}
+
+pub fn Visit.new(castle: Castle, group: GroupSize) -> Visit {
+  Visit { castle, group, crossings: [], finishes: 0, last_places: List.filled(group, Place.lawn) }
+}
+
+// How many tourists are in a place when the bus arrives.
+pub fn Visit.remaining(self, place: Place) -> Int {
+  claim result == tally(@group, @crossings, place)
+
+  @last_places.count(last => last == place)
+}
+
+// Whether a tourist is standing in a place just before `time`, with nowhere else to go yet.
+pub fn Visit.is_ready(self, tourist: Int, place: Place, time: Time) -> Bool {
+  @last_places.get(tourist) == place and whereabouts(@crossings, tourist, time - 1) == :at(place)
+}
+
+// Adds a crossing, unless it would break a rule.
+pub fn Visit.send(edit self, crossing: Crossing) -> Bool {
+  claim if result { @crossings == old @crossings + [crossing] } else { identical(self, old self) }
+  claim @castle == old @castle and @group == old @group
+
+  if not @allows(crossing) { return false }
+  places = moved(@last_places, crossing) else return false
+
+  spec before = @crossings
+  proof whereabouts.after_adding(@crossings, crossing)
+  @last_places = places
+  @finishes = max(@finishes, crossing.ends)
+  @crossings.push(crossing)
+  prove every n in 0..=before.size { @crossings[..n] == before[..n] }
+  true
+}
+
+fn Visit.allows(self, crossing: Crossing) -> Bool {
+  @crossings.size < most_crossings
+    and @crossings.all(earlier => earlier.starts < crossing.starts)
+    and @castle.joins(crossing.from, crossing.to)
+    and crossing.ends - crossing.starts >= quickest_crossing
+    and crossing.party.all(tourist => @is_ready(tourist, crossing.from, crossing.starts))
+    and (crossing.to == :lawn or @remaining(crossing.to) + crossing.party.size <= tower_capacity)
+}
+
+// Where everyone is after a crossing. It's none if someone in the party isn't there to leave, which
+// is also so for someone who's listed twice.
+fn moved(places: [Place], crossing: Crossing) -> List<Place>? {
+  claim if result is some(after) {
+    after.size == places.size
+      and every tourist, place in after {
+        place == if crossing.has(tourist) { crossing.to } else { places[tourist] }
+      }
+      and every place: Place {
+        after.count(p => p == place) == places.count(p => p == place) + crossing.change(place)
+      }
+  }
+
+  var after: List<Place> = places
+  for tourist in crossing.party {
+    if after.get(tourist) != crossing.from { return none }
+    after[tourist] = crossing.to
+  }
+
+  after
+}
