@@ -3,7 +3,7 @@
 import ./castle { Castle }
 import ./crossing { Crossing, GroupSize, Time, most_crossings, tally }
 import ./place { Place }
-import ./whereabouts { whereabouts }
+import ./whereabouts { Whereabouts, whereabouts }
 
 // An answer is one digit for each tower.
 pub const tower_capacity = 9
@@ -65,9 +65,13 @@ pub fn Visit.remaining(self, place: Place) -> Int {
   @last_places.count(last => last == place)
 }
 
+pub fn Visit.locate(self, tourist: Int, time: Int) -> Whereabouts {
+  whereabouts(@crossings, tourist, time)
+}
+
 // Whether a tourist is standing in a place just before `time`, with nowhere else to go yet.
 pub fn Visit.is_ready(self, tourist: Int, place: Place, time: Time) -> Bool {
-  @last_places.get(tourist) == place and whereabouts(@crossings, tourist, time - 1) == :at(place)
+  @last_places.get(tourist) == place and @locate(tourist, time - 1) == :at(place)
 }
 
 // Adds a crossing, unless it would break a rule.
@@ -116,4 +120,17 @@ fn moved(places: [Place], crossing: Crossing) -> List<Place>? {
   }
 
   after
+}
+
+// Nobody gets from one place to another unseen. From one millisecond to the next, a tourist stays
+// put, sets off by a door or a bridge from where they stood, walks on, or arrives at its other end.
+pub proof fn moves_are_seen(visit: Visit, tourist: Int, time: Time) {
+  require 0 <= tourist < visit.group
+  claim match (visit.locate(tourist, time - 1), visit.locate(tourist, time)) {
+    (:at(before), :at(after)) => before == after
+    (:at(place), :on_the_way(crossing)) =>
+      crossing.from == place and crossing.starts == time and visit.castle.joins(place, crossing.to)
+    (:on_the_way(before), :on_the_way(after)) => before == after
+    (:on_the_way(crossing), :at(place)) => crossing.to == place and crossing.ends == time
+  }
 }
