@@ -1,0 +1,40 @@
+import ./crossing { GroupSize }
+import ./place { Place }
+import ./visit { Visit, tower_capacity }
+
+pub type Digit = Int where 0 <= it <= tower_capacity
+
+// What the player says. They give a count for each tower, and the rest of the group is outdoors.
+pub type Answer { pub readonly group: GroupSize, counts: [Digit; 4] }
+  claim @counts[0] + @counts[1] + @counts[2] + @counts[3] <= @group
+
+// The counts are for Rose, Sun, Fern and Moon. It's none if they come to more than the group.
+pub fn Answer.of(group: GroupSize, counts: [Digit; 4]) -> Answer? {
+  claim (result is none) == (counts[0] + counts[1] + counts[2] + counts[3] > group)
+
+  if counts[0] + counts[1] + counts[2] + counts[3] > group { return none }
+  Answer { group, counts }
+}
+
+pub fn Answer.indoors(self) -> Int { @counts[0] + @counts[1] + @counts[2] + @counts[3] }
+
+pub fn Answer.at(self, place: Place) -> Int {
+  claim result >= 0
+
+  if place == :lawn { @group - @indoors() } else { @counts[Int(place) - 1] }
+}
+
+pub fn Answer.is_right(self, visit: Visit) -> Bool {
+  claim result == every place: Place { @at(place) == visit.remaining(place) }
+
+  Place.all.all(place => @at(place) == visit.remaining(place))
+}
+
+// A player who has counted perfectly can always say so, and is never marked wrong.
+pub proof fn the_truth_is_accepted(visit: Visit, counts: [Digit; 4]) {
+  require counts[0] == visit.remaining(:rose) and counts[1] == visit.remaining(:sun)
+  require counts[2] == visit.remaining(:fern) and counts[3] == visit.remaining(:moon)
+  claim Answer.of(visit.group, counts) is some(answer) and answer.is_right(visit)
+
+  crossing.tallies_add_up(visit.group, visit.crossings)
+}
