@@ -5,9 +5,9 @@ import ../rules/place { Place }
 
 // `at_once` is how many parties may be on the move together.
 pub table Day | title: Str  | group: GroupSize | crossings: Int | largest_party: Int | at_once: Int {
-  monday      | "Monday"    | 6                | 6              | 1                  | 1
-  tuesday     | "Tuesday"   | 8                | 8              | 2                  | 1
-  wednesday   | "Wednesday" | 8                | 9              | 2                  | 1
+  monday      | "Monday"    | 7                | 9              | 1                  | 1
+  tuesday     | "Tuesday"   | 8                | 9              | 2                  | 1
+  wednesday   | "Wednesday" | 8                | 10             | 2                  | 1
   thursday    | "Thursday"  | 9                | 11             | 2                  | 2
   friday      | "Friday"    | 10               | 13             | 3                  | 2
   saturday    | "Saturday"  | 11               | 15             | 3                  | 2

@@ -1,0 +1,23 @@
+// How long walking takes, in milliseconds. Everyone walks at one speed, so a long way takes longer.
+import ../rules/castle { Castle }
+import ../rules/place { Place }
+import ./layout
+
+// A party goes in single file, this far apart, so that it can be counted.
+pub const gap_in_file = 260
+
+const pixels_a_second = 112.0
+
+// The time to get between one's own spot in a place and the way out of it.
+pub fn mustering(place: Place) -> Int {
+  if place == :lawn { 900 } else { 450 }
+}
+
+pub fn on_trail(castle: Castle, from: Place, to: Place) -> Int {
+  (layout.trail(castle, from, to).length() / pixels_a_second * 1000.0).to_int_clamped()
+}
+
+// From when the first of a party sets off until the last of it has stopped.
+pub fn whole_crossing(castle: Castle, from: Place, to: Place, party_size: Int) -> Int {
+  mustering(from) + on_trail(castle, from, to) + mustering(to) + (party_size - 1) * gap_in_file
+}
