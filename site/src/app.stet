@@ -1,4 +1,5 @@
 import ./scene/scene { Scene }
+import ./tour/planner
 import ./tour/week { Day }
 
 var day = Day.monday
@@ -13,6 +14,8 @@ view Page() {
         }
       </nav>
     </header>
-    <main class="stage"><Scene day={@day} are_roofs_lifted={false}/></main>
+    <main class="stage">
+      <Scene day={@day} outing={planner.plan(@day, 1)} time={0} are_roofs_lifted={false}/>
+    </main>
   </div>
 }

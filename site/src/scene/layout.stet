@@ -23,6 +23,19 @@ pub fn room(castle: Castle, tower: Place) -> Point {
   }
 }
 
+// Each tourist has their own spot in every place, so that nobody ever stands on anybody else.
+// The spots are in two staggered rows, and spread out from the middle.
+pub fn spot(castle: Castle, place: Place, tourist: Int) -> Point {
+  side = if tourist % 2 == 0 { -1.0 } else { 1.0 }
+  rank = F64(tourist / 2)
+  row = if tourist % 4 is 0 | 3 { 1.0 } else { -1.0 }
+  if place == :lawn {
+    Point { x: side * (30.0 + rank * 15.0), y: crowd_y + 4.0 + row * 11.0 }
+  } else {
+    room(castle, place) + Point { x: side * (6.0 + rank * 12.0), y: 1.0 + row * 7.0 }
+  }
+}
+
 // The line that's walked from one place to the next. A bridge's starts and ends just inside the
 // walls.
 pub fn trail(castle: Castle, from: Place, to: Place) -> Trail {

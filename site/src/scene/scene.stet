@@ -1,10 +1,13 @@
+import ../rules/visit { Visit }
+import ./people { Figure, Guide }
+import ./staging
 import ../tour/week { Day }
 import ./countryside { Countryside }
 import ./layout
 import ./masonry { Roof, Stonework, Textures }
 
-pub view Scene(day: Day, are_roofs_lifted: Bool) {
-  live castle = day.castle()
+pub view Scene(day: Day, outing: Visit, time: Int, are_roofs_lifted: Bool) {
+  live castle = outing.castle
   live width = layout.width(@castle)
 
   <svg
@@ -17,6 +20,8 @@ pub view Scene(day: Day, are_roofs_lifted: Bool) {
     <Textures/>
     <Countryside width={@width}/>
     <Stonework castle={@castle}/>
+    <Guide/>
+    for pose in staging.poses(outing, time, are_roofs_lifted) { <Figure pose={pose}/> }
     for tower in @castle.towers {
       <Roof castle={@castle} tower={tower} is_lifted={are_roofs_lifted}/>
     }

@@ -6,6 +6,9 @@ import ./layout
 // A party goes in single file, this far apart, so that it can be counted.
 pub const gap_in_file = 260
 
+// The time to fade into a doorway, on the way to the stairs.
+pub const in_doorway = 250
+
 const pixels_a_second = 112.0
 
 // The time to get between one's own spot in a place and the way out of it.
@@ -19,5 +22,7 @@ pub fn on_trail(castle: Castle, from: Place, to: Place) -> Int {
 
 // From when the first of a party sets off until the last of it has stopped.
 pub fn whole_crossing(castle: Castle, from: Place, to: Place, party_size: Int) -> Int {
-  mustering(from) + on_trail(castle, from, to) + mustering(to) + (party_size - 1) * gap_in_file
+  at_door = if from == :lawn or to == :lawn { in_doorway } else { 0 }
+  each = mustering(from) + on_trail(castle, from, to) + at_door + mustering(to)
+  each + (party_size - 1) * gap_in_file
 }

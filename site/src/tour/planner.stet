@@ -58,9 +58,10 @@ fn ready_in(outing: Visit, place: Place, time: Time) -> List<crossing.Tourist> {
 fn appeal(outing: Visit, from: Place, to: Place, time: Time) -> F64 {
   waiting = ready_in(outing, from, time).size
   earlier = outing.crossings.filter(other => other.from == from and other.to == to)
+  oncoming = outing.crossings.filter(other => other.from == to and other.to == from)
 
-  // Two parties that went the same way at once could be taken for one.
-  if waiting == 0 or earlier.any(other => other.ends >= time) { return 0.0 }
+  // Two parties on one bridge or path would hide each other, or be taken for one.
+  if waiting == 0 or (earlier + oncoming).any(other => other.ends >= time) { return 0.0 }
 
   interest = if from == :lawn {
     4.0 * F64(waiting) / F64(outing.group)

@@ -1,0 +1,100 @@
+// Turns a visit and a time into a pose for each tourist. Nothing is remembered from one frame to
+// the next, so a replay shows exactly what was seen, and can be wound to any point.
+import ../rules/castle { Castle }
+import ../rules/crossing { Crossing }
+import ../rules/visit { Visit }
+import ./layout
+import ./timing
+import ./trail { Point, Trail }
+
+pub data Pose {
+  key tourist: Int,
+  feet: Point,
+  faces_left: Bool,
+  // How far the legs have swung, from -1 to 1.
+  stride: F64 = 0.0,
+  opacity: F64 = 1.0,
+}
+
+// One part of a walk.
+data Stretch { trail: Trail, takes: Int, opacity: (F64, F64) = (1.0, 1.0) }
+
+// The tourists to draw, from the back to the front. Those who are standing under a roof are left
+// out.
+pub fn poses(outing: Visit, time: Int, are_roofs_lifted: Bool) -> List<Pose> {
+  var found = List<Pose>()
+  for tourist in 0..outing.group {
+    match outing.locate(tourist, time) {
+      :at(place) if place.is_tower() and not are_roofs_lifted => continue
+      :at(place) => found.push(standing(tourist, layout.spot(outing.castle, place, tourist)))
+      :on_the_way(crossing) => found.push(walking(outing.castle, crossing, tourist, time))
+    }
+  }
+
+  found.sorted_by(pose => pose.feet.y.to_int_clamped())
+}
+
+// Those on the right of a place face left, so that everyone faces the middle.
+fn standing(tourist: Int, feet: Point) -> Pose {
+  Pose { tourist, feet, faces_left: tourist % 2 == 1 }
+}
+
+fn walking(castle: Castle, crossing: Crossing, tourist: Int, time: Int) -> Pose {
+  position = crossing.party.find_where(member => member == tourist) else panic("not in the party")
+  var elapsed = time - crossing.starts - position * timing.gap_in_file
+  if elapsed < 0 {
+    return standing(tourist, layout.spot(castle, crossing.from, tourist))
+  }
+
+  for stretch in itinerary(castle, crossing, tourist) {
+    if elapsed < stretch.takes { return stretch.pose(tourist, elapsed) }
+    elapsed -= stretch.takes
+  }
+
+  standing(tourist, layout.spot(castle, crossing.to, tourist))
+}
+
+fn Stretch.pose(self, tourist: Int, elapsed: Int) -> Pose {
+  share = F64(elapsed) / F64(@takes)
+  Pose {
+    tourist,
+    feet: @trail.at(share),
+    faces_left: @trail.end().x < @trail.start().x,
+    stride: (F64(elapsed) / 70.0).sin(),
+    opacity: @opacity.0 + (@opacity.1 - @opacity.0) * share,
+  }
+}
+
+fn itinerary(castle: Castle, crossing: Crossing, tourist: Int) -> List<Stretch> {
+  (from, to) = (crossing.from, crossing.to)
+  if to == :lawn {
+    way_in = itinerary(castle, Crossing { ..crossing, from: to, to: from }, tourist)
+    return way_in.reversed().map(stretch => stretch.reversed())
+  }
+
+  way = layout.trail(castle, from, to)
+  (start, end) = (layout.spot(castle, from, tourist), layout.spot(castle, to, tourist))
+  setting_off = straight(start, way.start(), timing.mustering(from))
+  in_the_open = Stretch { trail: way, takes: timing.on_trail(castle, from, to) }
+  if from.is_tower() {
+    return [setting_off, in_the_open, straight(way.end(), end, timing.mustering(to))]
+  }
+
+  // The stairs between the door and the room are inside the tower.
+  doorway = straight(way.end(), way.end() + Point { y: -4.0 }, timing.in_doorway)
+  stairhead = straight(layout.room(castle, to), end, timing.mustering(to))
+  [
+    setting_off,
+    in_the_open,
+    Stretch { ..doorway, opacity: (1.0, 0.0) },
+    Stretch { ..stairhead, opacity: (0.0, 1.0) },
+  ]
+}
+
+fn straight(start: Point, end: Point, takes: Int) -> Stretch {
+  Stretch { trail: Trail { points: [start, end] }, takes }
+}
+
+fn Stretch.reversed(self) -> Stretch {
+  Stretch { trail: @trail.reversed(), takes: @takes, opacity: (@opacity.1, @opacity.0) }
+}
