@@ -4,6 +4,11 @@
 
 :root {
   --radius: 10px;
+  --font-size: 15px;
+  --desk: light-dark(#17454d, #0e2428);
+  --paper: light-dark(#fffaf0, #22282a);
+  --tile: light-dark(#f1e8d6, #343c3f);
+  --gold: light-dark(#b97800, #ffd66b);
   --font-heading: "Iowan Old Style", "Palatino Linotype", Palatino, Georgia, "Liberation Serif", serif;
 }
 
@@ -14,4 +19,24 @@
 .place-fern { --place: #35a07c; --place-ink: #19724f; --tilt: -3deg }
 .place-moon { --place: #6a79dd; --place-ink: #4450b5; --tilt: 5deg }
 
-.stage { height: 600px }
+/* What the clipboard's panels have in common. */
+.paper h2 { font-size: 1.6rem; line-height: 1.15; outline: none }
+.paper fieldset { min-width: 0; margin: 0; padding: 0; border: 0 }
+.main-action { min-height: 46px; font-size: 1.05rem }
+.stars { color: var(--gold) }
+
+/* A radio button that looks like a tile. */
+.choice {
+  position: relative;
+  display: grid;
+  place-content: center;
+  justify-items: center;
+  gap: 0;
+  border-radius: 8px;
+  font-weight: 600;
+  background: var(--tile);
+}
+
+.choice input { position: absolute; inset: 0; width: 100%; height: 100%; margin: 0; opacity: 0; cursor: pointer }
+.choice:hover { box-shadow: inset 0 0 0 2px var(--border) }
+.choice:has(:focus-visible) { outline: 2px solid var(--foreground); outline-offset: 1px; z-index: 1 }

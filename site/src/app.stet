@@ -1,21 +1,53 @@
+import ./game
+import ./panels/briefing { Briefing }
+import ./panels/watching { Watching }
 import ./scene/scene { Scene }
-import ./tour/planner
 import ./tour/week { Day }
-
-var day = Day.monday
 
 view Page() {
   <div class="app">
-    <header>
+    <header class="masthead">
       <h1>"Is Everyone Back Aboard?"</h1>
-      <nav aria-label="Days">
-        for choice in Day.all {
-          <button aria-pressed={choice == @day} on.click={@day = choice}>{choice.title}</button>
-        }
-      </nav>
+      <Week/>
     </header>
-    <main class="stage">
-      <Scene day={@day} outing={planner.plan(@day, 1)} time={0} are_roofs_lifted={false}/>
+    <main>
+      <div class="stage">
+        <Scene
+          day={game.day}
+          outing={game.outing}
+          time={game.round.time}
+          are_roofs_lifted={game.round.are_roofs_lifted()}
+        />
+      </div>
+      <Clipboard/>
     </main>
   </div>
+}
+
+view Week() {
+  <nav aria-label="Days">
+    for day in Day.all {
+      <button
+        class="plain"
+        aria-label={day.title}
+        aria-current={day == game.day}
+        on.click={game.go_to(day)}
+      >
+        {day.title.first_bytes(3)}
+      </button>
+    }
+  </nav>
+}
+
+view Clipboard() {
+  <section class="clipboard" aria-label="The guide’s clipboard">
+    <div class="paper">
+      <p class="dateline">"{game.day.title} · {game.outing.castle.name}"</p>
+      match game.round.phase {
+        :briefing => <Briefing key={game.seed}/>
+        :watching => <Watching/>
+        else => <h2>"Is everyone back aboard?"</h2>
+      }
+    </div>
+  </section>
 }

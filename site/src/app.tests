@@ -1,4 +1,4 @@
-import test_tabs { css, open_tab }
+import test_tabs { becomes_true, css, open_tab, wait }
 
 with test_tabs
 
@@ -16,4 +16,44 @@ test "the whole group begins on the lawn" {
   expect tab.count(css(".tourist")) == 7
   tab.click("Sunday")
   expect tab.count(css(".tourist")) == 12
+}
+
+test "nobody moves until they're let in, or while the game is paused" {
+  tab = open_tab("/")
+  tab.set_frame_rate(10)
+  wait(5s)
+  expect tab.count(css(".tourist")) == 7
+  tab.click("Let them in")
+  wait(2s)
+  tab.click("Pause")
+  paused_at = tab.attribute(css("progress"), "value")
+  wait(90s)
+  expect tab.attribute(css("progress"), "value") == paused_at
+  tab.click("Resume")
+  expect becomes_true(60s, () => tab.is_visible("Is everyone back aboard?"))
+  expect tab.count(css(".tourist")) < 7
+}
+
+test "the tourists wait while the tab is hidden" {
+  tab = open_tab("/")
+  tab.click("Let them in")
+  wait(1s)
+  tab.hide()
+  wait(90s)
+  tab.show()
+  wait(100ms)
+  expect 1000 < clock(tab) < 1400
+}
+
+test "a faster pace runs the visit faster" {
+  (pace, expected) = each(("Stroll", 2000), ("Brisk", 2700), ("Dash", 3400))
+  tab = open_tab("/")
+  tab.click(pace)
+  tab.click("Let them in")
+  wait(2s)
+  expect expected - 100 < clock(tab) <= expected
+}
+
+fn clock(tab: test_tabs.BrowserTab) -> Int {
+  (tab.attribute(css("progress"), "value") else "").to_int() else panic("there's no clock")
 }

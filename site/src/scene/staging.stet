@@ -2,6 +2,7 @@
 // the next, so a replay shows exactly what was seen, and can be wound to any point.
 import ../rules/castle { Castle }
 import ../rules/crossing { Crossing }
+import ../rules/place { Place }
 import ../rules/visit { Visit }
 import ./layout
 import ./timing
@@ -46,7 +47,7 @@ fn walking(castle: Castle, crossing: Crossing, tourist: Int, time: Int) -> Pose 
     return standing(tourist, layout.spot(castle, crossing.from, tourist))
   }
 
-  for stretch in itinerary(castle, crossing, tourist) {
+  for stretch in itinerary(castle, crossing.from, crossing.to, tourist) {
     if elapsed < stretch.takes { return stretch.pose(tourist, elapsed) }
     elapsed -= stretch.takes
   }
@@ -65,10 +66,9 @@ fn Stretch.pose(self, tourist: Int, elapsed: Int) -> Pose {
   }
 }
 
-fn itinerary(castle: Castle, crossing: Crossing, tourist: Int) -> List<Stretch> {
-  (from, to) = (crossing.from, crossing.to)
+fn itinerary(castle: Castle, from: Place, to: Place, tourist: Int) -> List<Stretch> {
   if to == :lawn {
-    way_in = itinerary(castle, Crossing { ..crossing, from: to, to: from }, tourist)
+    way_in = itinerary(castle, to, from, tourist)
     return way_in.reversed().map(stretch => stretch.reversed())
   }
 

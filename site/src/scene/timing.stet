@@ -1,6 +1,8 @@
 // How long walking takes, in milliseconds. Everyone walks at one speed, so a long way takes longer.
 import ../rules/castle { Castle }
 import ../rules/place { Place }
+import ../rules/crossing { Time }
+import ../rules/visit { Visit }
 import ./layout
 
 // A party goes in single file, this far apart, so that it can be counted.
@@ -26,3 +28,5 @@ pub fn whole_crossing(castle: Castle, from: Place, to: Place, party_size: Int) -
   each = mustering(from) + on_trail(castle, from, to) + at_door + mustering(to)
   each + (party_size - 1) * gap_in_file
 }
+
+pub fn whole_visit(outing: Visit) -> Time { outing.finishes + 500 }

@@ -1,0 +1,96 @@
+.app { min-height: 100dvh; display: flex; flex-direction: column; background: var(--desk) }
+
+.masthead {
+  display: flex;
+  flex-wrap: wrap;
+  align-items: center;
+  gap: 8px 16px;
+  padding: 10px 16px;
+  color: #fff8e8;
+}
+
+h1 { flex: 1; margin: 0; font-size: clamp(1.15rem, 2.3vw, 1.7rem); white-space: nowrap; color: inherit }
+
+nav { display: flex; gap: 4px; flex: 1 0 100%; order: 1 }
+
+nav button {
+  flex: 1;
+  display: grid;
+  justify-content: center;
+  justify-items: center;
+  gap: 0;
+  min-width: 0;
+  padding: 5px 0;
+  border-radius: 8px;
+  font-size: 0.85rem;
+  font-weight: 600;
+  line-height: 1.15;
+  color: inherit;
+  background: rgb(255 255 255 / 0.08);
+}
+
+nav button:hover { background: rgb(255 255 255 / 0.18) }
+nav button[aria-current="true"] { background: #fff8e8; color: #173e45 }
+.masthead :focus-visible { outline-color: #ffd66b }
+
+/* On a phone, the castle stays in view while the clipboard scrolls beneath it. */
+main { display: flex; flex-direction: column; gap: 12px; padding-bottom: 12px }
+.stage { position: sticky; top: 0; z-index: 2; aspect-ratio: 3 / 2; max-height: 48dvh; width: 100% }
+
+.clipboard {
+  position: relative;
+  margin: 8px 10px 0;
+  padding: 14px 8px 8px;
+  border-radius: 14px;
+  background: #b07f4f;
+}
+
+.clipboard::before {
+  content: "";
+  position: absolute;
+  z-index: 1;
+  inset: -5px calc(50% - 48px) auto;
+  height: 26px;
+  border-radius: 10px 10px 5px 5px;
+  background: linear-gradient(#e8ebee, #9aa3ab);
+  box-shadow: 0 2px 3px rgb(0 0 0 / 0.35);
+}
+
+.paper {
+  display: flex;
+  flex-direction: column;
+  gap: 14px;
+  height: 100%;
+  padding: 20px 16px 16px;
+  border-radius: 6px;
+  overflow-y: auto;
+  background: var(--paper);
+}
+
+.paper > :global(*) { flex: none; margin: 0 }
+
+.paper > .dateline {
+  margin-bottom: -10px;
+  font-size: 0.75rem;
+  font-weight: 700;
+  letter-spacing: 0.07em;
+  text-transform: uppercase;
+  color: var(--primary-text);
+}
+
+@media (min-width: 640px) and (orientation: landscape) {
+  .app { height: 100dvh }
+  nav { flex: 0 1 420px; order: 0 }
+
+  main {
+    flex: 1;
+    min-height: 0;
+    display: grid;
+    grid-template: minmax(0, 1fr) auto / minmax(0, 1fr) clamp(290px, 28vw, 380px);
+    gap: 0 14px;
+    padding: 0 16px 16px;
+  }
+
+  .stage { position: relative; aspect-ratio: auto; max-height: none; border-radius: 14px; overflow: hidden }
+  .clipboard { grid-area: 1 / 2 / 3; min-height: 0; margin: 5px 0 0 }
+}

@@ -1,0 +1,32 @@
+import ../game
+import ../tour/pace { Pace }
+import ../tour/week
+
+pub view Briefing() {
+  <h2>"{game.outing.group} tourists, {game.outing.castle.towers.size} towers"</h2>
+  <p>{week.briefing(game.day)}</p>
+  <p>
+    "Every tower starts empty. Watch the doors and bridges, and "
+    <strong>"keep a count for each tower"</strong>
+    " in your head. When the bus comes, say how many are still inside."
+  </p>
+  <fieldset class="paces">
+    <legend>"Pace"</legend>
+    for pace in Pace.all {
+      <label class="choice">
+        <input
+          type="radio"
+          name="pace"
+          aria-label={pace.title}
+          checked={pace == game.pace}
+          on.change={game.set_pace(pace)}
+        />
+        {pace.title}
+        <span class="stars">{"★".repeat(pace.stars)}</span>
+      </label>
+    }
+  </fieldset>
+  <button class="primary main-action" autofocus on.click={game.play_or_pause()}>
+    "Let them in"
+  </button>
+}

@@ -1,0 +1,21 @@
+import icons { Icon }
+import ../game
+
+pub view Watching() {
+  live is_running = game.round.is_running()
+
+  <h2>
+    if @is_running { "Keep counting…" } else { "Everyone’s holding still" }
+  </h2>
+  <button autofocus on.click={game.play_or_pause()}>
+    <Icon name={if @is_running { icons.pause } else { icons.play }}/>
+    if @is_running { "Pause" } else { "Resume" }
+  </button>
+  <label>
+    "The bus is on its way"
+    <progress max={game.round.length} value={game.round.time}></progress>
+  </label>
+  <p class="muted">
+    "Try saying the counts to yourself from left to right, like a phone number, and change it after each crossing."
+  </p>
+}

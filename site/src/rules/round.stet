@@ -1,0 +1,82 @@
+// One go at a visit: watch it, answer once, and only then look under the roofs.
+import ./answer { Answer }
+import ./crossing { Time }
+
+// However long a frame takes, the clock goes on by no more than this, so a browser that stalls
+// can't carry a tourist over a bridge between two frames.
+pub const longest_step = 200
+
+pub type Phase = briefing | watching | asking | reviewing(Answer)
+
+pub type Round {
+  pub readonly length: Time,
+  pub readonly phase: Phase,
+  pub readonly time: Time,
+  // Where the clock will stop. It's none while it's stopped.
+  pub readonly runs_until: Time?,
+}
+  claim @time <= @length
+  claim if @runs_until is some(stop) { @time <= stop <= @length }
+  // The count begins at the beginning, and the question comes only after the end.
+  claim if @phase == :briefing { @time == 0 and @runs_until is none }
+  claim if @phase == :watching { @runs_until is none or @runs_until == @length }
+  claim if @phase == :asking { @time == @length and @runs_until is none }
+
+pub fn Round.new(length: Time) -> Round {
+  Round { length, phase: :briefing, time: 0, runs_until: none }
+}
+
+pub fn Round.is_running(self) -> Bool { @runs_until is not none }
+pub fn Round.are_roofs_lifted(self) -> Bool { @phase is :reviewing(_) }
+
+// Starts or resumes the visit. A replay that's at its end starts over.
+pub fn Round.play(edit self) {
+  claim if not old @are_roofs_lifted() { @time == old @time and not @are_roofs_lifted() }
+
+  match @phase {
+    :asking => return
+    :briefing | :watching => @phase = :watching
+    :reviewing(_) => if @time == @length { @time = 0 }
+  }
+
+  @runs_until = @length
+}
+
+pub fn Round.pause(edit self) {
+  claim @time == old @time and @phase == old @phase
+
+  @runs_until = none
+}
+
+pub fn Round.advance(edit self, elapsed: Int) {
+  claim old @time <= @time <= old @time + longest_step
+  claim @are_roofs_lifted() == old @are_roofs_lifted()
+
+  stop = @runs_until else return
+  @time = min(@time + elapsed.clamp(0, longest_step), stop)
+  if @time == stop {
+    @runs_until = none
+    if @phase == :watching { @phase = :asking }
+  }
+}
+
+// Returns false unless the question is waiting for an answer.
+pub fn Round.submit(edit self, answer: Answer) -> Bool {
+  claim result == (old @phase == :asking)
+  claim if result { @phase == :reviewing(answer) } else { identical(self, old self) }
+
+  if @phase != :asking { return false }
+  @phase = :reviewing(answer)
+  true
+}
+
+// Winds a replay to `from`, and plays it as far as `until` if that's later.
+pub fn Round.replay(edit self, from: Int, until: Int) {
+  claim @phase == old @phase
+  claim if not @are_roofs_lifted() { identical(self, old self) }
+
+  if not @are_roofs_lifted() { return }
+  (start, stop) = (from.clamp(0, @length), until.clamp(0, @length))
+  @time = start
+  @runs_until = if stop > start { stop } else { none }
+}

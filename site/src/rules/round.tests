@@ -1,0 +1,32 @@
+fn some_answer() -> Answer { Answer.of(5, [1, 2, 0, 0]) else panic("that fits the group") }
+
+test "a round runs to the question, and can't be wound or answered before then" {
+  var go = Round(300)
+  go.advance(100)
+  expect go.time == 0
+  go.play()
+  go.advance(5000)
+  go.replay(0, 0)
+  expect go.time == 200 and not go.submit(some_answer())
+  go.pause()
+  go.advance(50)
+  expect (go.time, go.phase) == (200, :watching)
+  go.play()
+  go.advance(150)
+  expect (go.time, go.phase, go.is_running()) == (300, :asking, false)
+}
+
+test "a replay plays the part that's asked for, and starts over from its end" {
+  var go = Round(200)
+  go.play()
+  go.advance(200)
+  expect go.submit(some_answer()) and not go.submit(some_answer())
+  go.replay(50, 120)
+  go.advance(100)
+  expect (go.time, go.is_running()) == (120, false)
+  go.play()
+  go.advance(100)
+  expect (go.time, go.is_running(), go.are_roofs_lifted()) == (200, false, true)
+  go.play()
+  expect (go.time, go.is_running()) == (0, true)
+}
