@@ -31,7 +31,7 @@ test "nobody moves until they're let in, or while the game is paused" {
   expect tab.attribute(css("progress"), "value") == paused_at
   tab.click("Resume")
   expect becomes_true(60s, () => tab.is_visible("Is everyone back aboard?"))
-  expect tab.count(css(".tourist")) < 7
+  expect tab.count(css(".tourist")) == 0 and 0 < tab.count(css(".passenger")) < 7
 }
 
 test "the tourists wait while the tab is hidden" {

@@ -6,6 +6,7 @@ import ./trail { Point, Trail }
 pub const height = 650.0
 pub const ground = 430.0
 pub const crowd_y = 540.0
+pub const far_lane = 616.0
 pub const room_radius = 82.0
 pub const shaft_radius = 58.0
 

@@ -2,6 +2,7 @@ import ../rules/visit { Visit }
 import ./people { Figure, Guide }
 import ./staging
 import ../tour/week { Day }
+import ./bus { Bus }
 import ./countryside { Countryside }
 import ./layout
 import ./masonry { Roof, Stonework, Textures }
@@ -25,5 +26,6 @@ pub view Scene(day: Day, outing: Visit, time: Int, are_roofs_lifted: Bool) {
     for tower in @castle.towers {
       <Roof castle={@castle} tower={tower} is_lifted={are_roofs_lifted}/>
     }
+    <Bus outing={outing} time={time}/>
   </svg>
 }

@@ -26,13 +26,35 @@ pub fn poses(outing: Visit, time: Int, are_roofs_lifted: Bool) -> List<Pose> {
   var found = List<Pose>()
   for tourist in 0..outing.group {
     match outing.locate(tourist, time) {
-      :at(place) if place.is_tower() and not are_roofs_lifted => continue
+      :at(:lawn) => if waiting(outing, tourist, time) is some(pose) { found.push(pose) }
+      :at(_) if not are_roofs_lifted => continue
       :at(place) => found.push(standing(tourist, layout.spot(outing.castle, place, tourist)))
       :on_the_way(crossing) => found.push(walking(outing.castle, crossing, tourist, time))
     }
   }
 
   found.sorted_by(pose => pose.feet.y.to_int_clamped())
+}
+
+// The bus's distance along the road from its stop, once it's on its way. It comes only when every
+// crossing is over, so it never hides one.
+pub fn bus_offset(outing: Visit, time: Int) -> F64? {
+  if time < outing.finishes { return none }
+  left = 1.0 - min(F64(time - outing.finishes) / F64(timing.bus_approach), 1.0)
+  -1100.0 * left * left
+}
+
+pub fn is_aboard(outing: Visit, tourist: Int, time: Int) -> Bool {
+  outing.last_places[tourist] == :lawn and time >= timing.boards(outing, tourist) + timing.boarding
+}
+
+// Someone on the lawn stands there until the bus has come, and then walks in behind it.
+fn waiting(outing: Visit, tourist: Int, time: Int) -> Pose? {
+  if is_aboard(outing, tourist, time) { return none }
+  spot = layout.spot(outing.castle, :lawn, tourist)
+  elapsed = time - timing.boards(outing, tourist)
+  if elapsed < 0 { return standing(tourist, spot) }
+  straight(spot, Point { x: spot.x, y: layout.far_lane }, timing.boarding).pose(tourist, elapsed)
 }
 
 // Those on the right of a place face left, so that everyone faces the middle.

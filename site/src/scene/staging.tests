@@ -68,3 +68,16 @@ test "the tourists who are drawn in a room are the ones who were counted there" 
 
   expect poses(outing, outing.finishes, false).size == outing.remaining(:lawn)
 }
+
+test "by the end, those who were on the lawn are on the bus, and nobody else is" (
+  day: Day,
+  seed: u32,
+) {
+  outing = planner.plan(day, seed)
+  end = timing.whole_visit(outing)
+  expect bus_offset(outing, outing.finishes - 1) is none and bus_offset(outing, end) == 0.0
+  expect poses(outing, end, false).is_empty()
+  for tourist in 0..outing.group {
+    expect is_aboard(outing, tourist, end) == (outing.locate(tourist, end) == :at(:lawn))
+  }
+}

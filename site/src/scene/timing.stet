@@ -11,6 +11,9 @@ pub const gap_in_file = 260
 // The time to fade into a doorway, on the way to the stairs.
 pub const in_doorway = 250
 
+pub const bus_approach = 1300
+pub const boarding = 600
+
 const pixels_a_second = 112.0
 
 // The time to get between one's own spot in a place and the way out of it.
@@ -29,4 +32,7 @@ pub fn whole_crossing(castle: Castle, from: Place, to: Place, party_size: Int) -
   each + (party_size - 1) * gap_in_file
 }
 
-pub fn whole_visit(outing: Visit) -> Time { outing.finishes + 500 }
+// When a tourist who's on the lawn sets off for the bus.
+pub fn boards(outing: Visit, tourist: Int) -> Int { outing.finishes + bus_approach + tourist * 40 }
+
+pub fn whole_visit(outing: Visit) -> Time { boards(outing, outing.group) + boarding }
