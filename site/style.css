@@ -20,7 +20,7 @@
 .place-moon { --place: #6a79dd; --place-ink: #4450b5; --tilt: 5deg }
 
 /* What the clipboard's panels have in common. */
-.paper h2 { font-size: 1.6rem; line-height: 1.15; outline: none }
+.paper h2 { font: 700 1.6rem / 1.15 var(--font-heading); outline: none }
 .paper fieldset { min-width: 0; margin: 0; padding: 0; border: 0 }
 .main-action { min-height: 46px; font-size: 1.05rem }
 .stars { color: var(--gold) }
@@ -28,9 +28,10 @@
 /* A radio button that looks like a tile. */
 .choice {
   position: relative;
-  display: grid;
-  place-content: center;
-  justify-items: center;
+  display: flex;
+  flex-direction: column;
+  align-items: center;
+  justify-content: center;
   gap: 0;
   border-radius: 8px;
   font-weight: 600;

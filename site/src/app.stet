@@ -1,11 +1,12 @@
 import ./game
 import ./panels/briefing { Briefing }
+import ./panels/question { Question }
 import ./panels/watching { Watching }
 import ./scene/scene { Scene }
 import ./tour/week { Day }
 
 view Page() {
-  <div class="app">
+  <div class="app" on.keydown={if game.round.phase == :asking { question.hear_key(event) }}>
     <header class="masthead">
       <h1>"Is Everyone Back Aboard?"</h1>
       <Week/>
@@ -46,7 +47,8 @@ view Clipboard() {
       match game.round.phase {
         :briefing => <Briefing key={game.seed}/>
         :watching => <Watching/>
-        else => <h2>"Is everyone back aboard?"</h2>
+        :asking => <Question/>
+        :reviewing(_) => <h2>"The roofs are off"</h2>
       }
     </div>
   </section>

@@ -1,5 +1,7 @@
 // The game's state, and all that changes it.
+import ./rules/answer { Digit }
 import ./rules/round { Round }
+import ./rules/sheet { Sheet }
 import ./scene/timing
 import ./tour/pace { Pace }
 import ./tour/planner
@@ -12,12 +14,15 @@ pub var seed = Random.below(seed_count)
 pub var pace = Pace.stroll
 pub live outing = planner.plan(@day, @seed)
 pub var round = Round(timing.whole_visit(@outing))
+pub var sheet = Sheet(@outing.castle.towers.size)
+pub live reading = @sheet.read(@outing.group)
 
 // Gives up whatever is going on, and brings a new group to this day's castle.
 pub fn go_to(chosen: Day) {
   @day = chosen
   @seed = Random.below(seed_count)
   @round = Round(timing.whole_visit(@outing))
+  @sheet = Sheet(@outing.castle.towers.size)
 }
 
 // The pace is fixed once the tourists have set off, since the stars depend on it.
@@ -27,6 +32,20 @@ pub fn set_pace(chosen: Pace) {
 
 pub fn play_or_pause() {
   if @round.is_running() { @round.pause() } else { @round.play() }
+}
+
+pub fn point_at(row: Int) { @sheet.point_at(row) }
+pub fn write(count: Digit) { @sheet.write(count) }
+pub fn erase() { @sheet.erase() }
+
+pub fn choose(row: Int, count: Digit) {
+  point_at(row)
+  write(count)
+}
+
+pub fn submit() {
+  :ready(answer) = @reading else return
+  _ = @round.submit(answer)
 }
 
 task run_clock {

@@ -1,0 +1,61 @@
+import ../game
+import ../rules/answer { Digit }
+import ../rules/place { Place }
+import ../rules/visit { tower_capacity }
+import ../scene/emblem { Emblem }
+
+pub view Question() {
+  live group = game.outing.group
+
+  <h2 id="question" tabindex="-1" autofocus>"Is everyone back aboard?"</h2>
+  <p>"Not yet. How many are still in each tower?"</p>
+  <form on.submit={game.submit()}>
+    for row, tower in game.outing.castle.towers key row { <CountRow row={row} tower={tower}/> }
+    <p class="reading" role="status" class.danger={game.reading is :too_many(_)}>
+      match game.reading {
+        :unfinished => "Pick or type a number for every tower."
+        :too_many(total) => "That’s {total} indoors, but the group is only {@group}."
+        :ready(said) => "{said.indoors()} indoors + {said.at(:lawn)} on the bus = {@group}"
+      }
+    </p>
+    <button id="lift" class="primary main-action" aria-disabled={game.reading is not :ready(_)}>
+      "Lift the roofs"
+    </button>
+  </form>
+}
+
+view CountRow(row: Int, tower: Place) {
+  <fieldset
+    class="place-{tower.name}"
+    class.next={game.sheet.cursor == row}
+    on.focusin={game.point_at(row)}
+  >
+    <legend><Emblem place={tower}/>{tower.title}</legend>
+    for count in 0..=tower_capacity {
+      <label class="choice">
+        <input
+          type="radio"
+          name={tower.name}
+          aria-label="{count} in {tower.title}"
+          checked={game.sheet.counts.get(row) == some(some(count))}
+          on.change={game.choose(row, count)}
+        />
+        "{count}"
+      </label>
+    }
+  </fieldset>
+}
+
+// Digits fill in the towers from left to right. After the last, Enter lifts the roofs.
+pub fn hear_key(event: KeyEvent) {
+  if event.ctrl or event.alt or event.meta or event.repeat { return }
+  if event.key == "Backspace" {
+    game.erase()
+  } else {
+    number = event.key.to_int() else return
+    game.write(Digit.of(number) else return)
+  }
+
+  event.prevent_default()
+  Window.focus(if game.reading is :ready(_) { "lift" } else { "question" })
+}

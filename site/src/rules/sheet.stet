@@ -1,0 +1,50 @@
+// The answer while it's being filled in.
+import ./answer { Answer, Digit }
+import ./crossing { GroupSize }
+import ./place { Place }
+
+pub type Sheet {
+  // There's a count for each of the castle's towers, from left to right.
+  pub readonly counts: List<Digit?>,
+  // The row that the next typed digit goes in. After the last row, it's one past the end.
+  pub readonly cursor: Int,
+}
+  claim @counts.size <= 4 and 0 <= @cursor <= @counts.size
+
+pub type Reading = unfinished | too_many(Int) | ready(Answer)
+
+pub fn Sheet.new(towers: Int) -> Sheet {
+  require 0 <= towers <= 4
+
+  Sheet { counts: List.filled(towers, none), cursor: 0 }
+}
+
+pub fn Sheet.point_at(edit self, row: Int) {
+  if 0 <= row < @counts.size { @cursor = row }
+}
+
+pub fn Sheet.write(edit self, digit: Digit) {
+  if @cursor == @counts.size { return }
+  @counts[@cursor] = digit
+  @cursor += 1
+}
+
+// Rubs out the row before the cursor, as Backspace would.
+pub fn Sheet.erase(edit self) {
+  if @cursor == 0 { return }
+  @cursor -= 1
+  @counts[@cursor] = none
+}
+
+pub fn Sheet.read(self, group: GroupSize) -> Reading {
+  // A blank is never taken for a zero, and an answer says just what was written.
+  claim (result == :unfinished) == @counts.any(count => count is none)
+  claim if result is :ready(answer) {
+    every row, count in @counts { count == answer.at(Place.all[row + 1]) }
+  }
+
+  var digits: [Digit; 4] = [0; 4]
+  for row, count in @counts { digits[row] = count else return :unfinished }
+  answer = Answer.of(group, digits) else return :too_many(digits.sum(digit => Int(digit)))
+  :ready(answer)
+}
