@@ -5,11 +5,13 @@
 :root {
   --radius: 10px;
   --font-size: 15px;
-  --desk: light-dark(#17454d, #0e2428);
-  --paper: light-dark(#fffaf0, #22282a);
-  --tile: light-dark(#f1e8d6, #343c3f);
-  --gold: light-dark(#b97800, #ffd66b);
   --font-heading: "Iowan Old Style", "Palatino Linotype", Palatino, Georgia, "Liberation Serif", serif;
+  --desk: #17454d;
+  --paper: #fffaf0;
+  --tile: #f1e8d6;
+  --gold: #a86c00;
+  --right: #19724f;
+  --wrong: #b52c20;
 }
 
 /* A place's color, a darker one that can be read on white, and how its roof leans when it's lifted. */
@@ -18,6 +20,12 @@
 .place-sun { --place: #f0ae2b; --place-ink: #946000; --tilt: 4deg }
 .place-fern { --place: #35a07c; --place-ink: #19724f; --tilt: -3deg }
 .place-moon { --place: #6a79dd; --place-ink: #4450b5; --tilt: 5deg }
+[class*="place-"] { --place-text: var(--place-ink) }
+
+@media (prefers-color-scheme: dark) {
+  :root { --desk: #0e2428; --paper: #22282a; --tile: #343c3f; --gold: #ffd66b; --right: #7fdcb0; --wrong: #ff9f94 }
+  [class*="place-"] { --place-text: color-mix(in srgb, var(--place) 65%, white) }
+}
 
 /* What the clipboard's panels have in common. */
 .paper h2 { font: 700 1.6rem / 1.15 var(--font-heading); outline: none }

@@ -1,6 +1,7 @@
 import ./game
 import ./panels/briefing { Briefing }
 import ./panels/question { Question }
+import ./panels/verdict { Verdict }
 import ./panels/watching { Watching }
 import ./scene/scene { Scene }
 import ./tour/week { Day }
@@ -13,12 +14,7 @@ view Page() {
     </header>
     <main>
       <div class="stage">
-        <Scene
-          day={game.day}
-          outing={game.outing}
-          time={game.round.time}
-          are_roofs_lifted={game.round.are_roofs_lifted()}
-        />
+        <Scene day={game.day} outing={game.outing} round={game.round}/>
       </div>
       <Clipboard/>
     </main>
@@ -48,7 +44,7 @@ view Clipboard() {
         :briefing => <Briefing key={game.seed}/>
         :watching => <Watching/>
         :asking => <Question/>
-        :reviewing(_) => <h2>"The roofs are off"</h2>
+        :reviewing(said) => <Verdict said={said}/>
       }
     </div>
   </section>

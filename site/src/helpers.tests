@@ -1,4 +1,4 @@
-import test_tabs { BrowserTab, becomes_true, open_tab }
+import test_tabs { BrowserTab, becomes_true }
 
 pub fn watch_to_the_end(tab: BrowserTab) {
   tab.set_frame_rate(5)

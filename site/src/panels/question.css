@@ -7,7 +7,7 @@ legend {
   gap: 6px;
   margin-bottom: 4px;
   font-weight: 700;
-  color: light-dark(var(--place-ink), color-mix(in srgb, var(--place) 70%, white));
+  color: var(--place-text);
 }
 
 .next legend::after { content: "◂"; color: var(--foreground) }

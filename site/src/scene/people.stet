@@ -27,6 +27,7 @@ pub view Figure(pose: Pose) {
 
   <g
     class="tourist"
+    id="tourist-{pose.tourist}"
     transform="translate({pose.feet.pair()}) scale({if pose.faces_left { -1 } else { 1 }} 1)"
     opacity={pose.opacity}
   >

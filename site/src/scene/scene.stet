@@ -1,15 +1,18 @@
+import ../rules/round { Round }
 import ../rules/visit { Visit }
-import ./people { Figure, Guide }
-import ./staging
 import ../tour/week { Day }
 import ./bus { Bus }
 import ./countryside { Countryside }
 import ./layout
 import ./masonry { Roof, Stonework, Textures }
+import ./overlays { Confetti, Counts }
+import ./people { Figure, Guide }
+import ./staging
 
-pub view Scene(day: Day, outing: Visit, time: Int, are_roofs_lifted: Bool) {
+pub view Scene(day: Day, outing: Visit, round: Round) {
   live castle = outing.castle
   live width = layout.width(@castle)
+  live is_open = round.are_roofs_lifted()
 
   <svg
     class="scene {day.name}"
@@ -22,10 +25,14 @@ pub view Scene(day: Day, outing: Visit, time: Int, are_roofs_lifted: Bool) {
     <Countryside width={@width}/>
     <Stonework castle={@castle}/>
     <Guide/>
-    for pose in staging.poses(outing, time, are_roofs_lifted) { <Figure pose={pose}/> }
+    for pose in staging.poses(outing, round.time, @is_open) { <Figure pose={pose}/> }
     for tower in @castle.towers {
-      <Roof castle={@castle} tower={tower} is_lifted={are_roofs_lifted}/>
+      <Roof castle={@castle} tower={tower} is_lifted={@is_open}/>
     }
-    <Bus outing={outing} time={time}/>
+    <Bus outing={outing} time={round.time}/>
+    if round.phase is :reviewing(said) {
+      <Counts outing={outing} time={round.time} said={said}/>
+      if said.is_right(outing) { <Confetti width={@width}/> }
+    }
   </svg>
 }

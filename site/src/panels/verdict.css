@@ -1,0 +1,21 @@
+.marks { display: flex; gap: 5px; padding: 0; list-style: none }
+
+.marks li {
+  flex: 1;
+  display: grid;
+  justify-items: center;
+  margin: 0;
+  padding: 6px 0;
+  border-top: 4px solid var(--place);
+  border-radius: 8px;
+  background: var(--tile);
+}
+
+.tower, small { display: flex; align-items: center; gap: 3px; white-space: nowrap }
+.tower { font-size: 0.85rem; font-weight: 700; color: var(--place-text) }
+strong { font: 700 1.9rem / 1.1 var(--font-heading) }
+small { font-size: 0.75rem; font-weight: 600; color: var(--right) }
+.wrong small { color: var(--wrong) }
+
+.onward { display: flex; flex-wrap: wrap; gap: 6px }
+.onward button { flex: 1; padding-inline: 8px; font-size: 0.95rem; white-space: nowrap }

@@ -1,0 +1,54 @@
+import icons { Icon }
+import ../game
+import ../rules/answer { Answer }
+import ../rules/place { Place }
+import ../scene/emblem { Emblem }
+
+// The heading takes the focus, so that a second press of Enter doesn't skip past the result.
+pub view Verdict(said: Answer) {
+  live outing = game.outing
+  live towers = @outing.castle.towers
+  live right = @towers.count(tower => said.at(tower) == @outing.remaining(tower))
+  live aboard = @outing.remaining(:lawn)
+  live is_perfect = said.is_right(@outing)
+
+  <h2 tabindex="-1" autofocus>
+    if @is_perfect { "All accounted for!" } else { "{@right} of {@towers.size} towers right" }
+  </h2>
+  <p class="total">
+    "{@outing.group - @aboard} still indoors and {@aboard} on the bus make {@outing.group}."
+  </p>
+  <ul class="marks">
+    for tower in @towers {
+      <Mark tower={tower} really={@outing.remaining(tower)} said={said.at(tower)}/>
+    }
+  </ul>
+  <Onward is_perfect={@is_perfect}/>
+}
+
+view Mark(tower: Place, really: Int, said: Int) {
+  <li class="place-{tower.name}" class.wrong={said != really}>
+    <span class="tower"><Emblem place={tower}/>{tower.title}</span>
+    <strong>"{really}"</strong>
+    <small>
+      if said == really { <Icon name={icons.check}/> "right" } else { "you said {said}" }
+    </small>
+  </li>
+}
+
+view Onward(is_perfect: Bool) {
+  <div class="onward">
+    <button
+      class="main-action"
+      class.primary={not is_perfect or game.day.next() is none}
+      on.click={game.go_to(game.day)}
+    >
+      "Another group"
+    </button>
+    if game.day.next() is some(next) {
+      <button class="main-action" class.primary={is_perfect} on.click={game.go_to(next)}>
+        "On to {next.title}"
+      </button>
+    }
+  </div>
+}
