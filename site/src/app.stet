@@ -1,3 +1,4 @@
+import widgets/toasts
 import ./game
 import ./panels/briefing { Briefing }
 import ./panels/question { Question }
@@ -18,6 +19,7 @@ view Page() {
       </div>
       <Clipboard/>
     </main>
+    <toasts.ToastList/>
   </div>
 }
 

@@ -1,4 +1,5 @@
 // The game's state, and all that changes it.
+import router
 import ./rules/answer { Digit }
 import ./rules/round { Round }
 import ./rules/sheet { Sheet }
@@ -9,8 +10,9 @@ import ./tour/week { Day }
 
 const seed_count = 1_000_000
 
-pub var day = Day.monday
-pub var seed = Random.below(seed_count)
+// A link can name a day and a group, and anything else in it is ignored.
+pub var day = Day.from_name(router.query("day") else "") else Day.monday
+pub var seed = (router.query("group") else "").to_int() else Random.below(seed_count)
 pub var pace = Pace.stroll
 pub live outing = planner.plan(@day, @seed)
 pub var round = Round(timing.whole_visit(@outing))
@@ -19,6 +21,8 @@ pub live reading = @sheet.read(@outing.group)
 
 // Gives up whatever is going on, and brings a new group to this day's castle.
 pub fn go_to(chosen: Day) {
+  // A reload would otherwise bring back the link's group.
+  if router.query("group") is not none { router.replace("?") }
   @day = chosen
   @seed = Random.below(seed_count)
   @round = Round(timing.whole_visit(@outing))

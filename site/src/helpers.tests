@@ -1,4 +1,6 @@
-import test_tabs { BrowserTab, becomes_true }
+import test_tabs { BrowserTab, becomes_true, open_tab }
+
+pub const known_group = "/?day=thursday&group=1"
 
 pub fn watch_to_the_end(tab: BrowserTab) {
   tab.set_frame_rate(5)
@@ -8,4 +10,25 @@ pub fn watch_to_the_end(tab: BrowserTab) {
 
 pub fn type_keys(tab: BrowserTab, keys: Str) {
   for key in keys.split(' ') { tab.press(key) }
+}
+
+// Answers for a known group of nine. These are its crossings, with the counts worked out by hand.
+//
+//                       Lawn Rose Sun Fern    Milliseconds
+//    1. 2 lawn to Rose    7    2   0   0       700 to  4683
+//    2. 1 lawn to Rose    6    3   0   0      4715 to  8438
+//    3. 2 Rose to Fern    6    1   0   2      6161 to 11356
+//    4. 1 Rose to lawn    7    0   0   2      8525 to 12248
+//    5. 1 Fern to Rose    7    1   0   1     11422 to 16357
+//    6. 1 Rose to Sun     7    0   1   1     16657 to 19264
+//    7. 1 Fern to Rose    7    1   1   0     17365 to 22300
+//    8. 2 lawn to Rose    5    3   1   0     19453 to 23436
+//    9. 1 lawn to Rose    4    4   1   0     23736 to 27459
+//   10. 1 Sun to Fern     4    4   0   1     24786 to 27393
+//   11. 2 Rose to Fern    4    2   0   3     27458 to 32653
+pub fn answer_known_group(digits: Str) -> BrowserTab {
+  tab = open_tab(known_group)
+  watch_to_the_end(tab)
+  type_keys(tab, "{digits} enter")
+  tab
 }

@@ -3,6 +3,7 @@ import ../game
 import ../rules/answer { Answer }
 import ../rules/place { Place }
 import ../scene/emblem { Emblem }
+import ./sharing { ShareButton }
 
 // The heading takes the focus, so that a second press of Enter doesn't skip past the result.
 pub view Verdict(said: Answer) {
@@ -24,6 +25,7 @@ pub view Verdict(said: Answer) {
     }
   </ul>
   <Onward is_perfect={@is_perfect}/>
+  <ShareButton/>
 }
 
 view Mark(tower: Place, really: Int, said: Int) {

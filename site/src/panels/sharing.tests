@@ -1,0 +1,32 @@
+import test_tabs { css, open_tab }
+import ../helpers { answer_known_group, type_keys, watch_to_the_end }
+
+with test_tabs
+
+test "a copied link brings a friend the same group" {
+  tab = answer_known_group("2 0 3")
+  expect tab.is_visible("All accounted for!")
+  tab.click("Another group")
+  expect not tab.address().contains("group")
+  watch_to_the_end(tab)
+  type_keys(tab, "0 0 0 enter")
+  tab.click("Dare a friend with this group")
+  expect tab.is_visible("Link copied. Your friend will see the very same crossings.")
+
+  link = tab.copied() else panic("nothing was copied")
+  friend = open_tab("/?{link.cut('?').1 else ""}", browser: "friend")
+  expect friend.is_visible("Thursday · Roundabout Hall")
+  watch_to_the_end(friend)
+  type_keys(friend, "0 0 0 enter")
+  expect friend.texts(css(".marks li")) == tab.texts(css(".marks li"))
+}
+
+test "a damaged link still gives a game" {
+  query = each(
+    "day=someday&group=x",
+    "group=-9223372036854775808",
+    "group=99999999999999999999",
+    "day=&group=",
+  )
+  expect open_tab("/?{query}").is_visible("7 tourists, 2 towers")
+}
