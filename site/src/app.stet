@@ -4,6 +4,7 @@ import ./panels/briefing { Briefing }
 import ./panels/question { Question }
 import ./panels/verdict { Verdict }
 import ./panels/watching { Watching }
+import ./replay/replay { Replay }
 import ./scene/scene { Scene }
 import ./tour/week { Day }
 
@@ -18,6 +19,7 @@ view Page() {
         <Scene day={game.day} outing={game.outing} round={game.round}/>
       </div>
       <Clipboard/>
+      if game.round.are_roofs_lifted() { <Replay/> }
     </main>
     <toasts.ToastList/>
   </div>

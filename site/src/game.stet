@@ -10,6 +10,9 @@ import ./tour/week { Day }
 
 const seed_count = 1_000_000
 
+// A crossing is shown from this many milliseconds before it starts.
+const lead_in = 400
+
 // A link can name a day and a group, and anything else in it is ignored.
 pub var day = Day.from_name(router.query("day") else "") else Day.monday
 pub var seed = (router.query("group") else "").to_int() else Random.below(seed_count)
@@ -19,10 +22,20 @@ pub var round = Round(timing.whole_visit(@outing))
 pub var sheet = Sheet(@outing.castle.towers.size)
 pub live reading = @sheet.read(@outing.group)
 
+// The crossing that was last asked for. It's in the spotlight while the replay is at it.
+var last_shown: Int? = none
+pub live spotlit = if @last_shown is some(index) and is_at(index) { some(index) } else { none }
+
+fn is_at(index: Int) -> Bool {
+  crossing = @outing.crossings[index]
+  crossing.starts - lead_in <= @round.time <= crossing.ends
+}
+
 // Gives up whatever is going on, and brings a new group to this day's castle.
 pub fn go_to(chosen: Day) {
   // A reload would otherwise bring back the link's group.
   if router.query("group") is not none { router.replace("?") }
+  @last_shown = none
   @day = chosen
   @seed = Random.below(seed_count)
   @round = Round(timing.whole_visit(@outing))
@@ -50,6 +63,25 @@ pub fn choose(row: Int, count: Digit) {
 pub fn submit() {
   :ready(answer) = @reading else return
   _ = @round.submit(answer)
+}
+
+pub fn wind_to(time: Int) { @round.replay(time, time) }
+
+// Replays one crossing, and stops at its end.
+pub fn show(index: Int) {
+  crossing = @outing.crossings.get(index) else return
+  @last_shown = index
+  @round.replay(crossing.starts - lead_in, crossing.ends)
+}
+
+pub fn show_next() {
+  show(if @spotlit is some(index) { index + 1 } else { started_count() })
+}
+
+pub fn show_previous() { show((@spotlit else started_count()) - 1) }
+
+fn started_count() -> Int {
+  @outing.crossings.count(crossing => crossing.starts <= @round.time)
 }
 
 task run_clock {

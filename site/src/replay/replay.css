@@ -1,0 +1,10 @@
+section { min-width: 0; margin: 0 10px; padding: 10px 12px; border-radius: 14px; background: var(--paper) }
+.controls { display: flex; flex-wrap: wrap; align-items: center; gap: 6px; margin-bottom: 6px }
+.play { width: 6.5em }
+input { flex: 1; width: auto; min-width: 90px; margin-inline: 6px }
+.census { margin: 0; min-width: 13.5em; font-weight: 600; font-variant-numeric: tabular-nums }
+
+@media (min-width: 640px) and (orientation: landscape) {
+  section { margin: 12px 0 0 }
+  .census { text-align: end }
+}

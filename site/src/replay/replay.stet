@@ -1,0 +1,43 @@
+import icons { Icon }
+import ../game
+import ../rules/census { take_census }
+import ./chart { Chart }
+
+pub view Replay() {
+  live census = take_census(game.outing, game.round.time)
+  live is_running = game.round.is_running()
+
+  <section aria-label="Replay">
+    <div class="controls">
+      <button class="play" on.click={game.play_or_pause()}>
+        <Icon name={if @is_running { icons.pause } else { icons.play }}/>
+        if @is_running {
+          "Pause"
+        } else if game.round.time == game.round.length {
+          "Replay"
+        } else {
+          "Play"
+        }
+      </button>
+      <button class="icon" aria-label="Previous crossing" on.click={game.show_previous()}>
+        <Icon name={icons.skip_back}/>
+      </button>
+      <button class="icon" aria-label="Next crossing" on.click={game.show_next()}>
+        <Icon name={icons.skip_forward}/>
+      </button>
+      <input
+        type="range"
+        aria-label="Time"
+        aria-valuetext="{game.round.time / 1000} seconds"
+        min="0"
+        max={game.round.length}
+        value={Int(game.round.time)}
+        on.input={game.wind_to(value)}
+      />
+      <p class="census">
+        "{@census.indoors()} indoors + {@census.outdoors()} outdoors = {game.outing.group}"
+      </p>
+    </div>
+    <Chart/>
+  </section>
+}

@@ -1,0 +1,81 @@
+import test_tabs { BrowserTab, css, wait }
+import ../helpers { answer_known_group }
+
+with test_tabs
+
+// The shields on the towers, and then the line that adds everyone up.
+fn counts(tab: BrowserTab) -> Text {
+  "{tab.texts(css(".scene .count")).join(" ")}: {tab.texts(css(".census")).join("")}"
+}
+
+fn current(tab: BrowserTab) -> List<Text> { tab.texts(css(".column[aria-current=true] .ordinal")) }
+
+test "the chart has every crossing, with the counts that it leaves" {
+  tab = answer_known_group("2 0 3")
+  expect tab.texts(css(".names span")) == ["Crossing", "Lawn", "Rose", "Sun", "Fern"]
+  expect tab.texts(css(".column .place-lawn")).join(" ") == "7 6 6 7 7 7 7 5 4 4 4"
+  expect tab.texts(css(".column .place-rose")).join(" ") == "2 3 1 0 1 0 1 3 4 4 2"
+  expect tab.texts(css(".column .place-sun")).join(" ") == "0 0 0 0 0 1 1 1 1 0 0"
+  expect tab.texts(css(".column .place-fern")).join(" ") == "0 0 2 2 1 1 0 0 0 1 3"
+  expect tab.name_of(css("#crossing-4"))
+    == "Crossing 4: 1 tourist out of Rose, leaving Lawn 7, Rose 0, Sun 0, Fern 2"
+
+  // The middles of the lanes are at 11, 33, 55 and 77, and an arrow's shaft stops 7 short.
+  expect tab.attribute(css("#crossing-3 .shaft"), "d") == "M 8 33 V 70"
+  expect tab.attribute(css("#crossing-4 .shaft"), "d") == "M 8 33 V 18"
+}
+
+test "winding the replay shows the counts at that time, with walkers outdoors" {
+  tab = answer_known_group("1 1 3")
+  expect counts(tab) == "2 0 3: 5 indoors + 4 outdoors = 9"
+  expect tab.count(css(".said")) == 2
+
+  tab.type("Time", "0")
+  expect counts(tab) == "0 0 0: 0 indoors + 9 outdoors = 9"
+  tab.type("Time", "18000")
+  expect counts(tab) == "0 0 0: 0 indoors + 9 outdoors = 9"
+  expect tab.texts(css(".under-way .ordinal")) == ["6", "7"]
+  tab.type("Time", "23500")
+  expect counts(tab) == "3 1 0: 4 indoors + 5 outdoors = 9"
+  expect tab.count(css(".tourist")) == 9 and tab.count(css(".said")) == 0
+}
+
+test "the replay plays from the start, pauses, and ends where it began" {
+  tab = answer_known_group("2 0 3")
+  tab.click("Replay")
+  wait(5500ms)
+  tab.click("Pause")
+  wait(5s)
+  expect counts(tab) == "2 0 0: 2 indoors + 7 outdoors = 9"
+  tab.click("Play")
+  wait(31s)
+  expect counts(tab) == "2 0 3: 5 indoors + 4 outdoors = 9"
+  expect tab.is_enabled("Replay") and tab.is_visible("All accounted for!")
+}
+
+test "a crossing can be played by itself, and its neighbors stepped to" {
+  tab = answer_known_group("2 0 3")
+  tab.click(css("#crossing-5"))
+  wait(10s)
+  expect tab.value("Time") == "16357" and current(tab) == ["5"]
+  tab.click("Next crossing")
+  tab.click("Next crossing")
+  expect current(tab) == ["7"]
+  tab.click("Previous crossing")
+  expect current(tab) == ["6"]
+
+  tab.type("Time", "0")
+  tab.click("Previous crossing")
+  expect current(tab) == []
+  tab.click("Next crossing")
+  expect current(tab) == ["1"]
+}
+
+test "leaving in the middle of a replay, for a day with fewer crossings, stops it" {
+  tab = answer_known_group("2 0 3")
+  tab.click(css("#crossing-11"))
+  tab.click("Monday")
+  wait(5s)
+  expect tab.is_enabled("Let them in") and tab.count(css(".tourist")) == 7
+  expect tab.count(css(".chart")) == 0
+}
