@@ -37,6 +37,18 @@ nav button[aria-current="true"] { background: #fff8e8; color: #173e45 }
 main { display: flex; flex-direction: column; gap: 12px; padding-bottom: 12px }
 .stage { position: sticky; top: 0; z-index: 2; aspect-ratio: 3 / 2; max-height: 48dvh; width: 100% }
 
+.captions { position: absolute; inset: auto 0 6px; display: grid; justify-items: center }
+
+.captions p {
+  margin: 0;
+  padding: 2px 14px;
+  border-radius: 99px;
+  font-size: clamp(0.8rem, 1.4vw, 1.05rem);
+  font-weight: 700;
+  color: #3a2b33;
+  background: #ffd21f;
+}
+
 .clipboard {
   position: relative;
   margin: 8px 10px 0;

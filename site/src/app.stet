@@ -7,6 +7,7 @@ import ./panels/watching { Watching }
 import ./replay/replay { Replay }
 import ./scene/scene { Scene }
 import ./tour/week { Day }
+import ./words
 
 view Page() {
   <div class="app" on.keydown={if game.round.phase == :asking { question.hear_key(event) }}>
@@ -15,9 +16,7 @@ view Page() {
       <Week/>
     </header>
     <main>
-      <div class="stage">
-        <Scene day={game.day} outing={game.outing} round={game.round}/>
-      </div>
+      <Stage/>
       <Clipboard/>
       if game.round.are_roofs_lifted() { <Replay/> }
     </main>
@@ -38,6 +37,19 @@ view Week() {
       </button>
     }
   </nav>
+}
+
+view Stage() {
+  live crossing = game.spotlit.map(index => game.outing.crossings[index])
+
+  <div class="stage">
+    <Scene day={game.day} outing={game.outing} round={game.round} spotlit={@crossing}/>
+    <div class="captions" role="status">
+      if game.spotlit is some(index) {
+        <p>"Crossing {index + 1}: {words.describe(game.outing.crossings[index])}"</p>
+      }
+    </div>
+  </div>
 }
 
 view Clipboard() {

@@ -3,6 +3,7 @@ import router
 import ./rules/answer { Digit }
 import ./rules/round { Round }
 import ./rules/sheet { Sheet }
+import ./rules/slips
 import ./scene/timing
 import ./tour/pace { Pace }
 import ./tour/planner
@@ -21,6 +22,8 @@ pub live outing = planner.plan(@day, @seed)
 pub var round = Round(timing.whole_visit(@outing))
 pub var sheet = Sheet(@outing.castle.towers.size)
 pub live reading = @sheet.read(@outing.group)
+live answer = if @round.phase is :reviewing(said) { some(said) } else { none }
+pub live suspects = if @answer is some(said) { slips.explanations(@outing, said) } else { [] }
 
 // The crossing that was last asked for. It's in the spotlight while the replay is at it.
 var last_shown: Int? = none
@@ -61,8 +64,8 @@ pub fn choose(row: Int, count: Digit) {
 }
 
 pub fn submit() {
-  :ready(answer) = @reading else return
-  _ = @round.submit(answer)
+  :ready(said) = @reading else return
+  _ = @round.submit(said)
 }
 
 pub fn wind_to(time: Int) { @round.replay(time, time) }

@@ -3,6 +3,7 @@ import ../game
 import ../rules/answer { Answer }
 import ../rules/place { Place }
 import ../scene/emblem { Emblem }
+import ./diagnosis { Diagnosis }
 import ./sharing { ShareButton }
 
 // The heading takes the focus, so that a second press of Enter doesn't skip past the result.
@@ -24,6 +25,7 @@ pub view Verdict(said: Answer) {
       <Mark tower={tower} really={@outing.remaining(tower)} said={said.at(tower)}/>
     }
   </ul>
+  if not @is_perfect { <Diagnosis/> }
   <Onward is_perfect={@is_perfect}/>
   <ShareButton/>
 }

@@ -33,3 +33,5 @@ span { display: flex; align-items: center; height: var(--lane) }
 .column.under-way { background: rgb(255 210 31 / 0.35) }
 .column[aria-current="true"] { box-shadow: inset 0 0 0 2px var(--gold) }
 .to-come .cell, .to-come .arrow { opacity: 0.45 }
+.suspected .ordinal { border-radius: 5px 5px 0 0; font-weight: 800; color: #3a2b33; background: #ffd21f }
+.suspected .ordinal::after { content: "?" }

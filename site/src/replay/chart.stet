@@ -32,6 +32,7 @@ view Column(index: Int, crossing: Crossing) {
   <button
     class="plain column"
     class.under-way={crossing.starts <= game.round.time < crossing.ends}
+    class.suspected={game.suspects.any(slip => slip.index == index)}
     class.to-come={game.round.time < crossing.starts}
     id="crossing-{index + 1}"
     aria-label="Crossing {index + 1}: {words.describe(crossing)}, leaving {@spoken_counts}"

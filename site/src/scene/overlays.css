@@ -4,6 +4,10 @@ text { text-anchor: middle; fill: white }
 .tag { fill: #3a2b33; stroke: #fffaf0; stroke-width: 2 }
 .said { font: 600 19px var(--font-sans) }
 
+.lit, .chevron { fill: none; stroke-linecap: round; stroke-linejoin: round }
+.lit { stroke: #ffd21f; stroke-width: 16 }
+.chevron { stroke: #3a2b33; stroke-width: 3 }
+
 .confetti { opacity: 0; transform-box: fill-box; transform-origin: center }
 .shade-0 { fill: #e0556b }
 .shade-1 { fill: #ffd21f }

@@ -3,6 +3,7 @@ import ../rules/answer { Answer }
 import ../rules/census { take_census }
 import ../rules/visit { Visit }
 import ./layout
+import ./trail { Trail }
 
 // Each tower's count as it stands. When everyone has stopped, a wrong count shows what was said.
 pub view Counts(outing: Visit, time: Int, said: Answer) {
@@ -18,6 +19,20 @@ pub view Counts(outing: Visit, time: Int, said: Answer) {
         <text class="said" y="84">"you said {said.at(tower)}"</text>
       }
     </g>
+  }
+}
+
+// Lights up a crossing's bridge or path, with arrows to show which way it goes.
+pub view LitTrail(way: Trail) {
+  <path class="lit" d={way.svg_path()}/>
+  for i, share in [0.3, 0.5, 0.7] key i {
+    ahead = way.at(share + 0.01) - way.at(share)
+    degrees = ahead.y.atan2(ahead.x).to_degrees()
+    <path
+      class="chevron"
+      d="M -3 -5 l 6 5 l -6 5"
+      transform="translate({way.at(share).pair()}) rotate({degrees.to_fixed(0)})"
+    />
   }
 }
 

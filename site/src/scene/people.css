@@ -4,6 +4,8 @@
 .arm { stroke: rgb(40 20 40 / 0.3); stroke-width: 4; stroke-linecap: round }
 .eyes { stroke: #241a1c; stroke-width: 1.9; stroke-linecap: round }
 .backpack { fill: #a5713f }
+.halo { fill: rgb(255 244 170 / 0.8) }
+.marker { fill: #ffd21f }
 .camera { fill: #33262e }
 
 .uniform { fill: #1f6f78 }

@@ -20,7 +20,7 @@ const looks: List<Look> = [
   Look { coat: "#6fd0ff", skin: "#f6cfa8", top: "#2e7d4f", headgear: :cap },
 ]
 
-pub view Figure(pose: Pose) {
+pub view Figure(pose: Pose, is_spotlit: Bool) {
   live look = looks[pose.tourist]
   live swing = (pose.stride * 7.0).round_to(1)
   live bounce = ((pose.stride.abs() - 1.0) * 1.5).round_to(1)
@@ -31,6 +31,10 @@ pub view Figure(pose: Pose) {
     transform="translate({pose.feet.pair()}) scale({if pose.faces_left { -1 } else { 1 }} 1)"
     opacity={pose.opacity}
   >
+    if is_spotlit {
+      <ellipse class="halo" cy="-23" rx="19" ry="30"/>
+      <path class="outlined marker" d="M 0 -53 l -8 -13 h 16 Z"/>
+    }
     <ellipse class="shadow" rx="10" ry="3"/>
     <path class="legs" d="M -3 -14 L {-3.0 + @swing} -1 M 3 -14 L {3.0 - @swing} -1"/>
     <g transform="translate(0 {@bounce})">

@@ -1,3 +1,4 @@
+import ../rules/crossing { Crossing }
 import ../rules/round { Round }
 import ../rules/visit { Visit }
 import ../tour/week { Day }
@@ -5,11 +6,11 @@ import ./bus { Bus }
 import ./countryside { Countryside }
 import ./layout
 import ./masonry { Roof, Stonework, Textures }
-import ./overlays { Confetti, Counts }
+import ./overlays { Confetti, Counts, LitTrail }
 import ./people { Figure, Guide }
 import ./staging
 
-pub view Scene(day: Day, outing: Visit, round: Round) {
+pub view Scene(day: Day, outing: Visit, round: Round, spotlit: Crossing?) {
   live castle = outing.castle
   live width = layout.width(@castle)
   live is_open = round.are_roofs_lifted()
@@ -24,8 +25,13 @@ pub view Scene(day: Day, outing: Visit, round: Round) {
     <Textures/>
     <Countryside width={@width}/>
     <Stonework castle={@castle}/>
+    if spotlit is some(crossing) {
+      <LitTrail way={layout.trail(@castle, crossing.from, crossing.to)}/>
+    }
     <Guide/>
-    for pose in staging.poses(outing, round.time, @is_open) { <Figure pose={pose}/> }
+    for pose in staging.poses(outing, round.time, @is_open) {
+      <Figure pose={pose} is_spotlit={spotlit is some(crossing) and crossing.has(pose.tourist)}/>
+    }
     for tower in @castle.towers {
       <Roof castle={@castle} tower={tower} is_lifted={@is_open}/>
     }

@@ -1,0 +1,56 @@
+// Says which slip would explain a wrong answer, or that no single one does.
+import icons { Icon }
+import ../game
+import ../rules/slips { Slip }
+import ../words
+
+pub view Diagnosis() {
+  live count = game.suspects.size
+
+  <section>
+    if @count == 0 {
+      <h3>"No single slip explains it"</h3>
+      <p>
+        "No one crossing, missed or counted backward, gives exactly your numbers. Step through the replay to see where you lost them."
+      </p>
+    } else {
+      <h3>
+        if @count == 1 {
+          "One slip would explain it"
+        } else {
+          "Any one of these {@count} would explain it"
+        }
+      </h3>
+      <p>"With that slip and no other, you’d get exactly your numbers."</p>
+      <ul>
+        for slip in game.suspects key slip.index { <li><Suspect slip={slip}/></li> }
+      </ul>
+    }
+  </section>
+}
+
+view Suspect(slip: Slip) {
+  live crossing = game.outing.crossings[slip.index]
+  live is_crowded =
+    game.outing.crossings.any(other => other != @crossing and other.overlaps(@crossing))
+
+  <button
+    class="plain suspect"
+    aria-current={game.spotlit == slip.index}
+    on.click={game.show(slip.index)}
+  >
+    <span>
+      <strong>
+        match slip.kind {
+          :missed => "Did you miss crossing {slip.index + 1}?"
+          :reversed => "Did you count crossing {slip.index + 1} backward?"
+        }
+      </strong>
+      <small>
+        {words.describe(@crossing)}
+        if @is_crowded { ", while others were moving" }
+      </small>
+    </span>
+    <Icon name={icons.circle_play}/>
+  </button>
+}
