@@ -32,6 +32,7 @@
 .paper fieldset { min-width: 0; margin: 0; padding: 0; border: 0 }
 .main-action { min-height: 46px; font-size: 1.05rem }
 .stars { color: var(--gold) }
+.unearned { opacity: 0.5 }
 
 /* A radio button that looks like a tile. */
 .choice {

@@ -29,8 +29,10 @@ nav button {
   background: rgb(255 255 255 / 0.08);
 }
 
+nav button :global(.stars) { font-size: 0.72rem }
+nav button:not([aria-current="true"]) { --gold: #ffd66b }
 nav button:hover { background: rgb(255 255 255 / 0.18) }
-nav button[aria-current="true"] { background: #fff8e8; color: #173e45 }
+nav button[aria-current="true"] { --gold: #a86c00; background: #fff8e8; color: #173e45 }
 .masthead :focus-visible { outline-color: #ffd66b }
 
 /* On a phone, the castle stays in view while the clipboard scrolls beneath it. */

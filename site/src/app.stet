@@ -2,6 +2,7 @@ import widgets/toasts
 import ./game
 import ./panels/briefing { Briefing }
 import ./panels/question { Question }
+import ./panels/stars { StarRow }
 import ./panels/verdict { Verdict }
 import ./panels/watching { Watching }
 import ./replay/replay { Replay }
@@ -30,10 +31,12 @@ view Week() {
       <button
         class="plain"
         aria-label={day.title}
+        aria-description={game.earned.stars(day).with_noun("star", "stars")}
         aria-current={day == game.day}
         on.click={game.go_to(day)}
       >
         {day.title.first_bytes(3)}
+        <StarRow earned={game.earned.stars(day)}/>
       </button>
     }
   </nav>

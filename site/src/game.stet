@@ -1,5 +1,6 @@
 // The game's state, and all that changes it.
 import router
+import storage
 import ./rules/answer { Digit }
 import ./rules/round { Round }
 import ./rules/sheet { Sheet }
@@ -7,6 +8,7 @@ import ./rules/slips
 import ./scene/timing
 import ./tour/pace { Pace }
 import ./tour/planner
+import ./tour/progress { Progress }
 import ./tour/week { Day }
 
 const seed_count = 1_000_000
@@ -14,8 +16,11 @@ const seed_count = 1_000_000
 // A crossing is shown from this many milliseconds before it starts.
 const lead_in = 400
 
+live saved = storage.slot("progress", Progress())
+pub live earned = @saved.value
+
 // A link can name a day and a group, and anything else in it is ignored.
-pub var day = Day.from_name(router.query("day") else "") else Day.monday
+pub var day = Day.from_name(router.query("day") else "") else @earned.first_unwon() else Day.sunday
 pub var seed = (router.query("group") else "").to_int() else Random.below(seed_count)
 pub var pace = Pace.stroll
 pub live outing = planner.plan(@day, @seed)
@@ -65,7 +70,10 @@ pub fn choose(row: Int, count: Digit) {
 
 pub fn submit() {
   :ready(said) = @reading else return
-  _ = @round.submit(said)
+  if @round.submit(said) and said.is_right(@outing) {
+    (today, stars) = (@day, @pace.stars)
+    @saved.change(it => it.record(today, stars))
+  }
 }
 
 pub fn wind_to(time: Int) { @round.replay(time, time) }

@@ -1,6 +1,7 @@
 import ../game
 import ../tour/pace { Pace }
 import ../tour/week
+import ./stars { StarRow }
 
 pub view Briefing() {
   <h2>"{game.outing.group} tourists, {game.outing.castle.towers.size} towers"</h2>
@@ -11,7 +12,7 @@ pub view Briefing() {
     " in your head. When the bus comes, say how many are still inside."
   </p>
   <fieldset class="paces">
-    <legend>"Pace"</legend>
+    <legend>"Pace, and the stars for a perfect count"</legend>
     for pace in Pace.all {
       <label class="choice">
         <input
@@ -22,7 +23,7 @@ pub view Briefing() {
           on.change={game.set_pace(pace)}
         />
         {pace.title}
-        <span class="stars">{"★".repeat(pace.stars)}</span>
+        <StarRow earned={pace.stars}/>
       </label>
     }
   </fieldset>

@@ -17,5 +17,15 @@ strong { font: 700 1.9rem / 1.1 var(--font-heading) }
 small { font-size: 0.75rem; font-weight: 600; color: var(--right) }
 .wrong small { color: var(--wrong) }
 
+.reward { display: grid; justify-items: center; text-align: center }
+.reward p { margin: 0 }
+.reward :global(.stars) { font-size: 3.2rem; line-height: 1.2; color: #f0ae2b }
+
+@media (prefers-reduced-motion: no-preference) {
+  .reward :global(.stars) { animation: pop 0.7s cubic-bezier(0.3, 1.8, 0.5, 1) }
+}
+
+@keyframes pop { from { transform: scale(0.2); opacity: 0 } }
+
 .onward { display: flex; flex-wrap: wrap; gap: 6px }
 .onward button { flex: 1; padding-inline: 8px; font-size: 0.95rem; white-space: nowrap }

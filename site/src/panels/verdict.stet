@@ -3,8 +3,11 @@ import ../game
 import ../rules/answer { Answer }
 import ../rules/place { Place }
 import ../scene/emblem { Emblem }
+import ../tour/progress { most_stars }
+import ../tour/week { Day }
 import ./diagnosis { Diagnosis }
 import ./sharing { ShareButton }
+import ./stars { StarRow }
 
 // The heading takes the focus, so that a second press of Enter doesn't skip past the result.
 pub view Verdict(said: Answer) {
@@ -25,7 +28,7 @@ pub view Verdict(said: Answer) {
       <Mark tower={tower} really={@outing.remaining(tower)} said={said.at(tower)}/>
     }
   </ul>
-  if not @is_perfect { <Diagnosis/> }
+  if @is_perfect { <Reward/> } else { <Diagnosis/> }
   <Onward is_perfect={@is_perfect}/>
   <ShareButton/>
 }
@@ -38,6 +41,24 @@ view Mark(tower: Place, really: Int, said: Int) {
       if said == really { <Icon name={icons.check}/> "right" } else { "you said {said}" }
     </small>
   </li>
+}
+
+view Reward() {
+  live total = game.earned.total()
+  live possible = Day.all.size * most_stars
+
+  <div class="reward">
+    <StarRow earned={game.pace.stars}/>
+    <p>
+      if @total == @possible {
+        "That’s all {@possible} stars. The bus company would like to offer you a job."
+      } else if game.earned.first_unwon() is none {
+        "You’ve brought everyone home on all seven days, and have {@total} of {@possible} stars. A faster pace earns more."
+      } else {
+        "The guide knows just where to look. You have {@total} of the week’s {@possible} stars."
+      }
+    </p>
+  </div>
 }
 
 view Onward(is_perfect: Bool) {
