@@ -11,6 +11,9 @@
 
 h1 { flex: 1; margin: 0; font-size: clamp(1.15rem, 2.3vw, 1.7rem); white-space: nowrap; color: inherit }
 
+.help { display: grid; place-content: center; width: 36px; height: 36px; color: inherit }
+.help :global(svg) { width: 24px; height: 24px }
+
 nav { display: flex; gap: 4px; flex: 1 0 100%; order: 1 }
 
 nav button {

@@ -1,5 +1,8 @@
+import icons { Icon }
 import widgets/toasts
+import ./commands
 import ./game
+import ./help { Help }
 import ./panels/briefing { Briefing }
 import ./panels/question { Question }
 import ./panels/stars { StarRow }
@@ -11,16 +14,20 @@ import ./tour/week { Day }
 import ./words
 
 view Page() {
-  <div class="app" on.keydown={if game.round.phase == :asking { question.hear_key(event) }}>
+  <div class="app" on.keydown={commands.hear_key(event)}>
     <header class="masthead">
       <h1>"Is Everyone Back Aboard?"</h1>
       <Week/>
+      <button class="plain help" aria-label="How to play" on.click={commands.open_help()}>
+        <Icon name={icons.circle_question_mark}/>
+      </button>
     </header>
     <main>
       <Stage/>
       <Clipboard/>
       if game.round.are_roofs_lifted() { <Replay/> }
     </main>
+    if commands.is_help_open { <Help/> }
     <toasts.ToastList/>
   </div>
 }

@@ -55,6 +55,8 @@ pub fn set_pace(chosen: Pace) {
   if @round.phase == :briefing { @pace = chosen }
 }
 
+pub fn pause() { @round.pause() }
+
 pub fn play_or_pause() {
   if @round.is_running() { @round.pause() } else { @round.play() }
 }
@@ -80,6 +82,7 @@ pub fn wind_to(time: Int) { @round.replay(time, time) }
 
 // Replays one crossing, and stops at its end.
 pub fn show(index: Int) {
+  if not @round.are_roofs_lifted() { return }
   crossing = @outing.crossings.get(index) else return
   @last_shown = index
   @round.replay(crossing.starts - lead_in, crossing.ends)
