@@ -23,6 +23,7 @@ pub live earned = @saved.value
 pub var day = Day.from_name(router.query("day") else "") else @earned.first_unwon() else Day.sunday
 pub var seed = (router.query("group") else "").to_int() else Random.below(seed_count)
 pub var pace = Pace.stroll
+pub var calls_out = false
 pub live outing = planner.plan(@day, @seed)
 pub var round = Round(timing.whole_visit(@outing))
 pub var sheet = Sheet(@outing.castle.towers.size)
@@ -54,6 +55,8 @@ pub fn go_to(chosen: Day) {
 pub fn set_pace(chosen: Pace) {
   if @round.phase == :briefing { @pace = chosen }
 }
+
+pub fn set_calls_out(is_on: Bool) { @calls_out = is_on }
 
 pub fn pause() { @round.pause() }
 

@@ -27,6 +27,10 @@ pub view Briefing() {
       </label>
     }
   </fieldset>
+  <label>
+    <input type="checkbox" role="switch" checked={game.calls_out} on.change={game.set_calls_out(checked)}/>
+    "Spell out each crossing in words"
+  </label>
   <button class="primary main-action" autofocus on.click={game.play_or_pause()}>
     "Let them in"
   </button>

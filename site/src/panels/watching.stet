@@ -1,5 +1,6 @@
 import icons { Icon }
 import ../game
+import ../words
 
 pub view Watching() {
   live is_running = game.round.is_running()
@@ -15,7 +16,19 @@ pub view Watching() {
     "The bus is on its way"
     <progress max={game.round.length} value={game.round.time}></progress>
   </label>
-  <p class="muted">
+  <CallOuts/>
+  <p class="muted tip">
     "Try saying the counts to yourself from left to right, like a phone number, and change it after each crossing."
   </p>
+}
+
+// The crossings that are under way. A screen reader is always told of them.
+view CallOuts() {
+  <div class="call-outs" class.sr-only={not game.calls_out} role="log">
+    for index, crossing in game.outing.crossings
+        if crossing.is_under_way(game.round.time)
+        key index {
+      <p class="place-{crossing.to.name}">{words.describe(crossing)}</p>
+    }
+  </div>
 }

@@ -31,7 +31,7 @@ view Column(index: Int, crossing: Crossing) {
 
   <button
     class="plain column"
-    class.under-way={crossing.starts <= game.round.time < crossing.ends}
+    class.under-way={crossing.is_under_way(game.round.time)}
     class.suspected={game.suspects.any(slip => slip.index == index)}
     class.to-come={game.round.time < crossing.starts}
     id="crossing-{index + 1}"

@@ -24,6 +24,8 @@ pub fn Crossing.change(self, place: Place) -> Int {
   if place == @to { @party.size } else if place == @from { -@party.size } else { 0 }
 }
 
+pub fn Crossing.is_under_way(self, time: Int) -> Bool { @starts <= time < @ends }
+
 pub fn Crossing.overlaps(self, other: Crossing) -> Bool {
   @starts < other.ends and other.starts < @ends
 }
