@@ -30,7 +30,7 @@
 /* What the clipboard's panels have in common. */
 .paper h2 { font: 700 1.6rem / 1.15 var(--font-heading); outline: none }
 .paper fieldset { min-width: 0; margin: 0; padding: 0; border: 0 }
-.main-action { min-height: 46px; font-size: 1.05rem }
+.main-action { flex: 1; min-height: 46px; padding-inline: 8px; font-size: 1rem; white-space: nowrap }
 .stars { color: var(--gold) }
 .unearned { opacity: 0.5 }
 
@@ -50,3 +50,14 @@
 .choice input { position: absolute; inset: 0; width: 100%; height: 100%; margin: 0; opacity: 0; cursor: pointer }
 .choice:hover { box-shadow: inset 0 0 0 2px var(--border) }
 .choice:has(:focus-visible) { outline: 2px solid var(--foreground); outline-offset: 1px; z-index: 1 }
+
+.actions { bottom: 0; z-index: 1; display: flex; gap: 6px; padding-block: 6px; background: var(--paper) }
+
+/* On a phone, what takes the focus mustn't end up behind the castle. */
+html { scroll-padding-top: calc(min(72vw, 48dvh) + 48px) }
+
+/* Beside the castle, a panel's buttons stay in reach however long the panel is. */
+@media (min-width: 640px) and (orientation: landscape) {
+  html { scroll-padding-top: 0 }
+  .paper .actions { position: sticky; bottom: -16px }
+}

@@ -40,7 +40,7 @@ nav button[aria-current="true"] { --gold: #a86c00; background: #fff8e8; color: #
 
 /* On a phone, the castle stays in view while the clipboard scrolls beneath it. */
 main { display: flex; flex-direction: column; gap: 12px; padding-bottom: 12px }
-.stage { position: sticky; top: 0; z-index: 2; aspect-ratio: 3 / 2; max-height: 48dvh; width: 100% }
+.stage { position: sticky; top: 0; z-index: 2; aspect-ratio: 7 / 5; max-height: 48dvh; width: 100% }
 
 .captions { position: absolute; inset: auto 0 6px; display: grid; justify-items: center }
 
@@ -80,7 +80,6 @@ main { display: flex; flex-direction: column; gap: 12px; padding-bottom: 12px }
   height: 100%;
   padding: 20px 16px 16px;
   border-radius: 6px;
-  overflow-y: auto;
   background: var(--paper);
 }
 
@@ -103,11 +102,22 @@ main { display: flex; flex-direction: column; gap: 12px; padding-bottom: 12px }
     flex: 1;
     min-height: 0;
     display: grid;
-    grid-template: minmax(0, 1fr) auto / minmax(0, 1fr) clamp(290px, 28vw, 380px);
+    grid-template: minmax(0, 1fr) auto / minmax(0, 1fr) clamp(310px, 28vw, 380px);
     gap: 0 14px;
     padding: 0 16px 16px;
   }
 
   .stage { position: relative; aspect-ratio: auto; max-height: none; border-radius: 14px; overflow: hidden }
   .clipboard { grid-area: 1 / 2 / 3; min-height: 0; margin: 5px 0 0 }
+  .paper { overflow-y: auto }
+}
+
+/* A phone on its side has no room for the chart beside the castle, so the page scrolls down to it. */
+@media (min-width: 640px) and (orientation: landscape) and (max-height: 560px) {
+  .app { height: auto }
+  .masthead { padding-block: 4px }
+  main { grid-template-rows: calc(100dvh - 64px) auto }
+  main:has(:global(.chart)) { grid-template-rows: calc(100dvh - 120px) auto }
+  .clipboard { contain: size }
+  .paper { gap: 8px }
 }

@@ -1,4 +1,5 @@
-import test_tabs { becomes_true, css, open_tab, wait }
+import test_tabs { becomes_true, css, open_blank_tab, open_tab, wait }
+import ./helpers { type_keys, watch_to_the_end }
 
 with test_tabs
 
@@ -56,4 +57,23 @@ test "a faster pace runs the visit faster" {
 
 fn clock(tab: test_tabs.BrowserTab) -> Int {
   (tab.attribute(css("progress"), "value") else "").to_int() else panic("there's no clock")
+}
+
+test "every screen fits a phone, with the whole castle in view" {
+  (width, height) = each((360, 640), (740, 360))
+  tab = open_blank_tab()
+  tab.resize(width, height)
+  tab.visit("/?day=sunday&group=2")
+  expect_to_fit(tab, height)
+  watch_to_the_end(tab)
+  expect_to_fit(tab, height)
+  type_keys(tab, "1 1 1 1 enter")
+  expect_to_fit(tab, height)
+}
+
+fn expect_to_fit(tab: test_tabs.BrowserTab, height: Int) {
+  expect not tab.overflows_horizontally(css("html"))
+    and not tab.overflows_horizontally(css(".paper"))
+  stage = tab.bounding_box(css(".stage"))
+  expect stage.y >= 0.0 and stage.y + stage.height <= F64(height) and stage.height >= 230.0
 }

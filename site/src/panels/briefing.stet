@@ -1,4 +1,6 @@
 import ../game
+import ../rules/crossing
+import ../scene/people { Head }
 import ../tour/pace { Pace }
 import ../tour/week
 import ./stars { StarRow }
@@ -6,11 +8,12 @@ import ./stars { StarRow }
 pub view Briefing() {
   <h2>"{game.outing.group} tourists, {game.outing.castle.towers.size} towers"</h2>
   <p>{week.briefing(game.day)}</p>
-  <p>
-    "Every tower starts empty. Watch the doors and bridges, and "
-    <strong>"keep a count for each tower"</strong>
-    " in your head. When the bus comes, say how many are still inside."
-  </p>
+  <RollCall/>
+  <ol class="steps">
+    <li>"Every tower starts empty. Watch the doors and the bridges."</li>
+    <li><strong>"Keep a count for each tower"</strong> " in your head."</li>
+    <li>"When the bus comes, say how many are still in each one."</li>
+  </ol>
   <fieldset class="paces">
     <legend>"Pace, and the stars for a perfect count"</legend>
     for pace in Pace.all {
@@ -28,10 +31,25 @@ pub view Briefing() {
     }
   </fieldset>
   <label>
-    <input type="checkbox" role="switch" checked={game.calls_out} on.change={game.set_calls_out(checked)}/>
+    <input
+      type="checkbox"
+      role="switch"
+      checked={game.calls_out}
+      on.change={game.set_calls_out(checked)}
+    />
     "Spell out each crossing in words"
   </label>
-  <button class="primary main-action" autofocus on.click={game.play_or_pause()}>
-    "Let them in"
-  </button>
+  <div class="actions">
+    <button class="primary main-action" autofocus on.click={game.play_or_pause()}>
+      "Let them in"
+    </button>
+  </div>
+}
+
+view RollCall() {
+  <svg class="roll-call" viewBox="0 0 {crossing.largest_group * 26} 28" aria-hidden="true">
+    for tourist in 0..game.outing.group {
+      <g transform="translate({tourist * 26 + 13} 17)"><Head tourist={tourist}/></g>
+    }
+  </svg>
 }

@@ -1,11 +1,11 @@
-form { display: flex; flex-direction: column; gap: 12px }
+form { display: flex; flex-direction: column; gap: 8px }
 fieldset { display: grid; grid-template-columns: repeat(10, 1fr); gap: 3px }
 
 legend {
   display: flex;
   align-items: center;
   gap: 6px;
-  margin-bottom: 4px;
+  margin-bottom: 0;
   font-weight: 700;
   color: var(--place-text);
 }
@@ -14,4 +14,3 @@ legend {
 .choice { height: 40px }
 .choice:has(:checked) { background: var(--place-ink); color: white; box-shadow: 0 0 0 2px var(--place) }
 .reading { margin: 0; min-height: 1.5em }
-button[aria-disabled="true"] { opacity: 0.5 }

@@ -18,9 +18,11 @@ pub view Question() {
         :ready(said) => "{said.indoors()} indoors + {said.at(:lawn)} on the bus = {@group}"
       }
     </p>
-    <button id="lift" class="primary main-action" aria-disabled={game.reading is not :ready(_)}>
-      "Lift the roofs"
-    </button>
+    <div class="actions">
+      <button id="lift" class="primary main-action" aria-disabled={game.reading is not :ready(_)}>
+        "Lift the roofs"
+      </button>
+    </div>
   </form>
 }
 

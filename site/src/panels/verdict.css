@@ -26,6 +26,3 @@ small { font-size: 0.75rem; font-weight: 600; color: var(--right) }
 }
 
 @keyframes pop { from { transform: scale(0.2); opacity: 0 } }
-
-.onward { display: flex; flex-wrap: wrap; gap: 6px }
-.onward button { flex: 1; padding-inline: 8px; font-size: 0.95rem; white-space: nowrap }

@@ -62,7 +62,7 @@ view Reward() {
 }
 
 view Onward(is_perfect: Bool) {
-  <div class="onward">
+  <div class="actions">
     <button
       class="main-action"
       class.primary={not is_perfect or game.day.next() is none}

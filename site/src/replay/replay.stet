@@ -34,8 +34,17 @@ pub view Replay() {
         value={Int(game.round.time)}
         on.input={game.wind_to(value)}
       />
-      <p class="census">
-        "{@census.indoors()} indoors + {@census.outdoors()} outdoors = {game.outing.group}"
+      <p class="head-count">
+        <span class="census">
+          "{@census.indoors()} indoors + {@census.outdoors()} outdoors = {game.outing.group}"
+        </span>
+        <small class="walking">
+          if @census.walking == 0 {
+            "Nobody is crossing"
+          } else {
+            "Outdoors includes {@census.walking} crossing"
+          }
+        </small>
       </p>
     </div>
     <Chart/>

@@ -35,6 +35,7 @@ test "winding the replay shows the counts at that time, with walkers outdoors" {
   tab.type("Time", "18000")
   expect counts(tab) == "0 0 0: 0 indoors + 9 outdoors = 9"
   expect tab.texts(css(".under-way .ordinal")) == ["6", "7"]
+  expect tab.is_visible("Outdoors includes 2 crossing")
   tab.type("Time", "23500")
   expect counts(tab) == "3 1 0: 4 indoors + 5 outdoors = 9"
   expect tab.count(css(".tourist")) == 9 and tab.count(css(".said")) == 0

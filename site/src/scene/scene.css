@@ -10,7 +10,7 @@
   --far-stone: color-mix(in srgb, var(--stone) 72%, #6d7590);
   --doorway: #3a2b33;
 
-  display: block;
+  position: absolute;
   width: 100%;
   height: 100%;
   user-select: none;

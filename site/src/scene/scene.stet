@@ -28,6 +28,9 @@ pub view Scene(day: Day, outing: Visit, round: Round, spotlit: Crossing?) {
     if spotlit is some(crossing) {
       <LitTrail way={layout.trail(@castle, crossing.from, crossing.to)}/>
     }
+    if round.phase is :reviewing(said) {
+      <Counts outing={outing} time={round.time} said={said}/>
+    }
     <Guide/>
     for pose in staging.poses(outing, round.time, @is_open) {
       <Figure pose={pose} is_spotlit={spotlit is some(crossing) and crossing.has(pose.tourist)}/>
@@ -36,9 +39,6 @@ pub view Scene(day: Day, outing: Visit, round: Round, spotlit: Crossing?) {
       <Roof castle={@castle} tower={tower} is_lifted={@is_open}/>
     }
     <Bus outing={outing} time={round.time}/>
-    if round.phase is :reviewing(said) {
-      <Counts outing={outing} time={round.time} said={said}/>
-      if said.is_right(outing) { <Confetti width={@width}/> }
-    }
+    if round.phase is :reviewing(said) and said.is_right(outing) { <Confetti width={@width}/> }
   </svg>
 }
