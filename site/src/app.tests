@@ -1,5 +1,5 @@
 import test_tabs { becomes_true, css, open_blank_tab, open_tab, wait }
-import ./helpers { type_keys, watch_to_the_end }
+import ./helpers { answer_known_group, type_keys, watch_to_the_end }
 
 with test_tabs
 
@@ -60,6 +60,7 @@ fn clock(tab: test_tabs.BrowserTab) -> Int {
 }
 
 test "every screen fits a phone, with the whole castle in view" {
+  set_time_limit(120s)
   (width, height) = each((360, 640), (740, 360))
   tab = open_blank_tab()
   tab.resize(width, height)
@@ -76,4 +77,10 @@ fn expect_to_fit(tab: test_tabs.BrowserTab, height: Int) {
     and not tab.overflows_horizontally(css(".paper"))
   stage = tab.bounding_box(css(".stage"))
   expect stage.y >= 0.0 and stage.y + stage.height <= F64(height) and stage.height >= 230.0
+}
+
+test "the page survives someone pressing things at random" {
+  set_time_limit(120s)
+  tab = if each(true, false) { answer_known_group("0 0 3") } else { open_tab("/") }
+  tab.run_random_steps(40)
 }

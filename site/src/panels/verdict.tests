@@ -1,5 +1,5 @@
 import test_tabs { BrowserTab, css, open_tab, wait }
-import ../helpers { type_keys }
+import ../helpers { answer_known_group, type_keys }
 import ../tour/week { Day }
 
 with test_tabs
@@ -69,4 +69,15 @@ test "a wrong count is marked on the clipboard and on its tower, and the next gr
   tab.click("On to Tuesday")
   expect tab.is_visible("8 tourists, 2 towers")
   expect tab.count(css(".lifted, .shield, .bus")) == 0 and tab.count(css(".tourist")) == 8
+}
+
+test "a double click doesn't carry on into the next panel" {
+  set_time_limit(120s)
+
+  // In a window this short, each panel's buttons are at the foot of the clipboard.
+  tab = answer_known_group("0 0 3")
+  tab.resize(1280, 570)
+  under_pointer = tab.bounding_box("Another group")
+  tab.double_click("Another group")
+  expect tab.bounding_box("Let them in").overlaps(under_pointer)
 }
