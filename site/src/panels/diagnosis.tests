@@ -25,6 +25,8 @@ test "a missed crossing is named, and can be watched in the spotlight" {
 
   // The lit bridge runs from Sun's room, in the middle, down to Fern's.
   expect tab.attribute(css(".lit"), "d") == "M 64.0 234.0 L 92.0 234.0 L 198.0 318.0 L 226.0 318.0"
+  expect tab.attribute(css(".lit + .chevron + .chevron"), "transform")
+    == "translate(145.0 276.0) rotate(38)"
 
   tab.type("Time", "0")
   expect tab.count(css(".halo, .lit, .captions p")) == 0

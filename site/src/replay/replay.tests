@@ -1,5 +1,5 @@
-import test_tabs { BrowserTab, css, wait }
-import ../helpers { answer_known_group }
+import test_tabs { BrowserTab, css, open_tab, wait }
+import ../helpers { answer_known_group, known_group, type_keys, watch_to_the_end }
 
 with test_tabs
 
@@ -17,6 +17,7 @@ test "the chart has every crossing, with the counts that it leaves" {
   expect tab.texts(css(".column .place-rose")).join(" ") == "2 3 1 0 1 0 1 3 4 4 2"
   expect tab.texts(css(".column .place-sun")).join(" ") == "0 0 0 0 0 1 1 1 1 0 0"
   expect tab.texts(css(".column .place-fern")).join(" ") == "0 0 2 2 1 1 0 0 0 1 3"
+  expect tab.texts(css("#crossing-3 .changed")) == ["1", "2"]
   expect tab.name_of(css("#crossing-4"))
     == "Crossing 4: 1 tourist out of Rose, leaving Lawn 7, Rose 0, Sun 0, Fern 2"
 
@@ -79,4 +80,14 @@ test "leaving in the middle of a replay, for a day with fewer crossings, stops i
   wait(5s)
   expect tab.is_enabled("Let them in") and tab.count(css(".tourist")) == 7
   expect tab.count(css(".chart")) == 0
+}
+
+test "a replay is at a stroll, whatever the pace was" {
+  tab = open_tab(known_group)
+  tab.click("Dash")
+  watch_to_the_end(tab)
+  type_keys(tab, "2 0 3 enter")
+  tab.click("Replay")
+  wait(30s)
+  expect tab.texts(css(".under-way .ordinal")) == ["11"]
 }

@@ -81,3 +81,13 @@ test "by the end, those who were on the lawn are on the bus, and nobody else is"
     expect is_aboard(outing, tourist, end) == (outing.locate(tourist, end) == :at(:lawn))
   }
 }
+
+test "a walker faces the way that they're going" (day: Day, seed: u32) {
+  outing = planner.plan(day, seed)
+  for next in outing.crossings {
+    way = layout.trail(outing.castle, next.from, next.to)
+    halfway = (next.starts + next.ends - (next.party.size - 1) * timing.gap_in_file) / 2
+    pose = walking(outing.castle, next, next.party[0], halfway)
+    expect pose.faces_left == (way.end().x < way.start().x)
+  }
+}
