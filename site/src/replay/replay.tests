@@ -87,7 +87,8 @@ test "a replay is at a stroll, whatever the pace was" {
   tab.click("Dash")
   watch_to_the_end(tab)
   type_keys(tab, "2 0 3 enter")
+  tab.set_frame_rate(30)
   tab.click("Replay")
-  wait(30s)
-  expect tab.texts(css(".under-way .ordinal")) == ["11"]
+  wait(3s)
+  expect tab.texts(css(".under-way .ordinal")) == ["1"]
 }

@@ -32,6 +32,7 @@ pub fn Round.are_roofs_lifted(self) -> Bool { @phase is :reviewing(_) }
 // Starts or resumes the visit. A replay that's at its end starts over.
 pub fn Round.play(edit self) {
   claim if not old @are_roofs_lifted() { @time == old @time and not @are_roofs_lifted() }
+  claim if old @are_roofs_lifted() { @phase == old @phase }
 
   match @phase {
     :asking => return
@@ -51,6 +52,7 @@ pub fn Round.pause(edit self) {
 pub fn Round.advance(edit self, elapsed: Int) {
   claim old @time <= @time <= old @time + longest_step
   claim @are_roofs_lifted() == old @are_roofs_lifted()
+  claim old @phase == :watching or @phase == old @phase
 
   stop = @runs_until else return
   @time = min(@time + elapsed.clamp(0, longest_step), stop)
