@@ -71,7 +71,4 @@ proof fn size_of_error(visit: Visit, slip: Slip) {
     tally(visit.group, visit.crossings, place) - tally(visit.group, as_noticed(visit, slip), place)
       == if slip.kind == :missed { change } else { 2 * change }
   }
-
-  spec (before, after) = (visit.crossings[..slip.index], visit.crossings[slip.index + 1..])
-  prove visit.crossings == before + [visit.crossings[slip.index]] + after
 }
