@@ -61,6 +61,7 @@ pub fn Visit.new(castle: Castle, group: GroupSize) -> Visit {
 // How many tourists are in a place when the bus arrives.
 pub fn Visit.remaining(self, place: Place) -> Int {
   claim result == tally(@group, @crossings, place)
+
   // The player has one digit for each of the castle's towers, and that's always enough.
   claim is_possible(place, result) and (@castle.has(place) or result == 0)
 
