@@ -39,6 +39,15 @@ pub fn tally(group: GroupSize, crossings: [Crossing], place: Place) -> Int {
   at_first + crossings.sum(crossing => crossing.change(place))
 }
 
+// The count for a place at an instant. A party leaves one count as it sets off, and joins the other
+// when it has arrived.
+pub spec fn tally_at(group: GroupSize, crossings: [Crossing], place: Place, time: Int) -> Int {
+  at_first = if place == :lawn { group } else { 0 }
+  arrived = crossings.sum(c => if c.to == place and c.ends <= time { c.party.size } else { 0 })
+  left = crossings.sum(c => if c.from == place and c.starts <= time { c.party.size } else { 0 })
+  at_first + arrived - left
+}
+
 // No list of crossings can lose a tourist or invent one.
 pub proof fn tallies_add_up(group: GroupSize, crossings: [Crossing]) {
   require crossings.size <= most_crossings
@@ -50,4 +59,15 @@ pub proof fn tallies_add_up(group: GroupSize, crossings: [Crossing]) {
   claim indoors + tally(group, crossings, :lawn) == group
 
   if crossings.size > 0 { tallies_add_up(group, crossings[..crossings.size - 1]) }
+}
+
+// Once every party has set off, a place's count can only rise to its last one.
+pub proof fn arrivals_come_later(group: GroupSize, crossings: [Crossing], place: Place, time: Int) {
+  require crossings.size <= most_crossings
+  require every crossing in crossings { crossing.starts <= time }
+  claim tally_at(group, crossings, place, time) <= tally(group, crossings, place)
+
+  if crossings.size > 0 {
+    arrivals_come_later(group, crossings[..crossings.size - 1], place, time)
+  }
 }

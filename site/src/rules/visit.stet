@@ -1,9 +1,11 @@
 // A visit is everything that one group does at one castle. Its claims are the game's rules, and
 // `send` is the only way to add to it, so the code that plans a visit can't break them.
 import ./castle { Castle }
-import ./crossing { Crossing, GroupSize, Time, most_crossings, tally }
+import ./crossing {
+  Crossing, GroupSize, Time, arrivals_come_later, most_crossings, tally, tally_at,
+}
 import ./place { Place }
-import ./whereabouts { Whereabouts, whereabouts }
+import ./whereabouts { Whereabouts, heads_at, whereabouts }
 
 // An answer is one digit for each tower.
 pub const tower_capacity = 9
@@ -21,6 +23,8 @@ pub type Visit {
   pub readonly last_places: List<Place>,
 }
   claim @crossings.size <= most_crossings and @last_places.size == @group
+  // The crossings are listed in the order that they start, which is how the replay numbers them.
+  claim every i in 1..@crossings.size { @crossings[i - 1].starts < @crossings[i].starts }
   // No count goes below zero, and no tower holds more than an answer can say.
   claim every n in 0..=@crossings.size {
     every place: Place { is_possible(place, tally(@group, @crossings[..n], place)) }
@@ -38,6 +42,10 @@ pub type Visit {
       }
     }
   }
+  // At every instant, the crossings so far add up to the number who are really in each place.
+  claim every place: Place {
+    every time: Int { adds_up(@group, @crossings, place, time) }
+  }
   // Someone who counts every crossing ends with the number of tourists who are really there.
   claim every place: Place {
     @last_places.count(last => last == place) == tally(@group, @crossings, place)
@@ -52,6 +60,11 @@ pub type Visit {
 
 spec fn is_possible(place: Place, count: Int) -> Bool {
   count >= 0 and (place == :lawn or count <= tower_capacity)
+}
+
+spec fn adds_up(group: GroupSize, crossings: [Crossing], place: Place, time: Int) -> Bool {
+  count = tally_at(group, crossings, place, time)
+  heads_at(group, crossings, place, time) == count and is_possible(place, count)
 }
 
 pub fn Visit.new(castle: Castle, group: GroupSize) -> Visit {
@@ -87,6 +100,13 @@ pub fn Visit.send(edit self, crossing: Crossing) -> Bool {
 
   spec before = @crossings
   proof whereabouts.after_adding(@crossings, crossing)
+  proof party_is_counted(@last_places, places, crossing, @group)
+  prove every place: Place {
+    every time: Int { adds_up(@group, before + [crossing], place, time) }
+  } by {
+    still_adds_up(self, crossing, place, time)
+  }
+
   @last_places = places
   @finishes = max(@finishes, crossing.ends)
   @crossings.push(crossing)
@@ -123,6 +143,47 @@ fn moved(places: [Place], crossing: Crossing) -> List<Place>? {
   }
 
   after
+}
+
+// A place gains one head for each tourist who's in the party.
+proof fn party_is_counted(before: [Place], after: [Place], crossing: Crossing, group: Int) {
+  require 0 <= group <= before.size and after.size == before.size
+  require every tourist, place in after {
+    if crossing.has(tourist) {
+      before[tourist] == crossing.from and place == crossing.to
+    } else {
+      place == before[tourist]
+    }
+  }
+
+  claim after[..group].count(p => p == crossing.to) - before[..group].count(p => p == crossing.to)
+    == range_list(0, group).count(tourist => crossing.has(tourist))
+
+  if group > 0 { party_is_counted(before, after, crossing, group - 1) }
+}
+
+// The party's own heads move from one count to another, and a tower that has room for them at the
+// end has room at every instant until then.
+proof fn still_adds_up(visit: Visit, added: Crossing, place: Place, time: Int) {
+  require visit.allows(added)
+  require range_list(0, visit.group).count(tourist => added.has(tourist)) == added.party.size
+  claim adds_up(visit.group, visit.crossings + [added], place, time)
+
+  prove adds_up(visit.group, visit.crossings, place, time)
+
+  if time >= added.starts {
+    prove every tourist in 0..visit.group {
+      if added.has(tourist) {
+        whereabouts(visit.crossings, tourist, time) == :at(added.from)
+      }
+    } by {
+      whereabouts.stays_put(visit.crossings, tourist, added.from, added.starts - 1, time)
+    }
+
+    arrivals_come_later(visit.group, visit.crossings, place, time)
+  }
+
+  whereabouts.heads_after_adding(visit.group, visit.crossings, added, place, time)
 }
 
 // Nobody gets from one place to another unseen. From one millisecond to the next, a tourist stays
