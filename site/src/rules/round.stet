@@ -23,16 +23,26 @@ pub type Round {
   claim if @phase == :asking { @time == @length and @runs_until is none }
 
 pub fn Round.new(length: Time) -> Round {
+  claim result.length == length and result.phase == :briefing
+
   Round { length, phase: :briefing, time: 0, runs_until: none }
 }
 
 pub fn Round.is_running(self) -> Bool { @runs_until is not none }
-pub fn Round.are_roofs_lifted(self) -> Bool { @phase is :reviewing(_) }
+
+pub fn Round.are_roofs_lifted(self) -> Bool {
+  // Nobody looks under the roofs before they've answered.
+  claim result == (@phase is not :briefing | :watching | :asking)
+
+  @phase is :reviewing(_)
+}
 
 // Starts or resumes the visit. A replay that's at its end starts over.
 pub fn Round.play(edit self) {
   claim if not old @are_roofs_lifted() { @time == old @time and not @are_roofs_lifted() }
   claim if old @are_roofs_lifted() { @phase == old @phase }
+  claim @length == old @length
+  claim if old @phase == :asking { identical(self, old self) } else { @runs_until == @length }
 
   match @phase {
     :asking => return
@@ -44,15 +54,29 @@ pub fn Round.play(edit self) {
 }
 
 pub fn Round.pause(edit self) {
-  claim @time == old @time and @phase == old @phase
+  claim @time == old @time and @phase == old @phase and @length == old @length
+  claim not @is_running()
 
   @runs_until = none
 }
 
 pub fn Round.advance(edit self, elapsed: Int) {
-  claim old @time <= @time <= old @time + longest_step
+  claim old @time <= @time <= old @time + 200
   claim @are_roofs_lifted() == old @are_roofs_lifted()
   claim old @phase == :watching or @phase == old @phase
+
+  // A running clock keeps time, a stopped one stays put, and the end of the visit brings the
+  // question.
+  claim match old @runs_until {
+    some(stop) => if 0 <= elapsed <= 200 { @time == min(old @time + elapsed, stop) }
+    none => identical(self, old self)
+  }
+
+  claim if old @phase == :watching and old @is_running() {
+    @phase == if @time == @length { :asking } else { :watching }
+  }
+
+  claim @length == old @length
 
   stop = @runs_until else return
   @time = min(@time + elapsed.clamp(0, longest_step), stop)

@@ -41,7 +41,13 @@ pub fn Sheet.read(self, group: GroupSize) -> Reading {
   claim (result == :unfinished) == @counts.any(count => count is none)
   claim if result is :ready(answer) {
     every row, count in @counts { count == answer.at(Place.all[row + 1]) }
+      and every row in @counts.size..4 { answer.at(Place.all[row + 1]) == 0 }
+      and answer.group == group
   }
+
+  // A sheet that's filled in is refused only if it comes to more than the group.
+  spec written = @counts.sum(count => Int(count else 0))
+  claim if result is :too_many(total) { total == written and written > group }
 
   var digits: [Digit; 4] = [0; 4]
   for row, count in @counts { digits[row] = count else return :unfinished }

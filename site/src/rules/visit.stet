@@ -1,5 +1,6 @@
 // A visit is everything that one group does at one castle. Its claims are the game's rules, and
-// `send` is the only way to add to it, so the code that plans a visit can't break them.
+// `send` is the only way to add to it, so the code that plans a visit can't break them. They spell
+// out their limits, so that changing a constant can't loosen them.
 import ./castle { Castle }
 import ./crossing {
   Crossing, GroupSize, Time, arrivals_come_later, most_crossings, tally, tally_at,
@@ -29,16 +30,24 @@ pub type Visit {
   claim every n in 0..=@crossings.size {
     every place: Place { is_possible(place, tally(@group, @crossings[..n], place)) }
   }
-  // Every crossing is by a door or a bridge, takes long enough to be seen, and is over in time.
+  // Every crossing is by a door or a bridge, takes at least a second, and is over in time.
   claim every crossing in @crossings {
     @castle.joins(crossing.from, crossing.to)
-      and crossing.starts + quickest_crossing <= crossing.ends <= @finishes
+      and crossing.starts + 1000 <= crossing.ends <= @finishes
   }
   // Everyone sets off from the place where they were standing.
   claim every crossing in @crossings {
     every tourist in 0..@group {
       if crossing.has(tourist) {
         whereabouts(@crossings, tourist, crossing.starts - 1) == :at(crossing.from)
+      }
+    }
+  }
+  // Every crossing is really walked, from its start to its end, by the whole of its party.
+  claim every crossing in @crossings {
+    every tourist in crossing.party {
+      tourist < @group and every time in crossing.starts..crossing.ends {
+        whereabouts(@crossings, tourist, time) == :on_the_way(crossing)
       }
     }
   }
@@ -59,7 +68,7 @@ pub type Visit {
   }
 
 spec fn is_possible(place: Place, count: Int) -> Bool {
-  count >= 0 and (place == :lawn or count <= tower_capacity)
+  count >= 0 and (place == :lawn or count <= 9)
 }
 
 spec fn adds_up(group: GroupSize, crossings: [Crossing], place: Place, time: Int) -> Bool {

@@ -35,4 +35,9 @@ pub fn whole_crossing(castle: Castle, from: Place, to: Place, party_size: Int) -
 // When a tourist who's on the lawn sets off for the bus.
 pub fn boards(outing: Visit, tourist: Int) -> Int { outing.finishes + bus_approach + tourist * 40 }
 
-pub fn whole_visit(outing: Visit) -> Time { boards(outing, outing.group) + boarding }
+pub fn whole_visit(outing: Visit) -> Time {
+  // The question doesn't come while anyone is still crossing.
+  claim every crossing in outing.crossings { crossing.ends <= result }
+
+  boards(outing, outing.group) + boarding
+}
