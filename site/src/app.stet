@@ -9,9 +9,15 @@ import ./panels/stars { StarRow }
 import ./panels/verdict { Verdict }
 import ./panels/watching { Watching }
 import ./replay/replay { Replay }
+import ./rules/answer { Answer }
+import ./rules/round { Round }
 import ./scene/scene { Scene }
+import ./tour/progress { Progress }
 import ./tour/week { Day }
 import ./words
+
+// Whatever is pressed, stars are recorded only for an answer that the round took, and that's right.
+claim before Progress.record { Round.submit returned true and Answer.is_right returned true }
 
 view Page() {
   <div class="app" on.keydown={commands.hear_key(event)}>

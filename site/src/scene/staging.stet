@@ -21,10 +21,20 @@ pub data Pose {
 data Stretch { trail: Trail, takes: Int, opacity: (F64, F64) = (1.0, 1.0) }
 
 // The tourists to draw, from the back to the front. Those who are standing under a roof are left
-// out.
+// out, and everyone else is drawn just once.
 pub fn poses(outing: Visit, time: Int, are_roofs_lifted: Bool) -> List<Pose> {
+  claim every tourist: Int {
+    result.count(pose => pose.tourist == tourist)
+      == Int(0 <= tourist < outing.group and is_on_stage(outing, tourist, time, are_roofs_lifted))
+  }
+
   var found = List<Pose>()
   for tourist in 0..outing.group {
+    invariant every one: Int {
+      found.count(pose => pose.tourist == one)
+        == Int(0 <= one < tourist and is_on_stage(outing, one, time, are_roofs_lifted))
+    }
+
     match outing.locate(tourist, time) {
       :at(:lawn) => if waiting(outing, tourist, time) is some(pose) { found.push(pose) }
       :at(_) if not are_roofs_lifted => continue
@@ -36,20 +46,42 @@ pub fn poses(outing: Visit, time: Int, are_roofs_lifted: Bool) -> List<Pose> {
   found.sorted_by(pose => pose.feet.y.to_int_clamped())
 }
 
+spec fn is_on_stage(outing: Visit, tourist: Int, time: Int, are_roofs_lifted: Bool) -> Bool {
+  match outing.locate(tourist, time) {
+    :on_the_way(_) => true
+    :at(:lawn) => not is_aboard(outing, tourist, time)
+    :at(_) => are_roofs_lifted
+  }
+}
+
 // The bus's distance along the road from its stop, once it's on its way. It comes only when every
 // crossing is over, so it never hides one.
 pub fn bus_offset(outing: Visit, time: Int) -> F64? {
+  claim if result is not none {
+    every crossing in outing.crossings { crossing.ends <= time }
+  }
+
   if time < outing.finishes { return none }
   left = 1.0 - min(F64(time - outing.finishes) / F64(timing.bus_approach), 1.0)
   -1100.0 * left * left
 }
 
 pub fn is_aboard(outing: Visit, tourist: Int, time: Int) -> Bool {
+  // Nobody boards before every crossing is over, or from inside a tower.
+  claim if result {
+    time >= outing.finishes and outing.locate(tourist, time) == :at(:lawn)
+  }
+
   outing.last_places[tourist] == :lawn and time >= timing.boards(outing, tourist) + timing.boarding
 }
 
 // Someone on the lawn stands there until the bus has come, and then walks in behind it.
 fn waiting(outing: Visit, tourist: Int, time: Int) -> Pose? {
+  claim match result {
+    some(pose) => pose.tourist == tourist and not is_aboard(outing, tourist, time)
+    none => is_aboard(outing, tourist, time)
+  }
+
   if is_aboard(outing, tourist, time) { return none }
   spot = layout.spot(outing.castle, :lawn, tourist)
   elapsed = time - timing.boards(outing, tourist)
@@ -63,6 +95,8 @@ fn standing(tourist: Int, feet: Point) -> Pose {
 }
 
 fn walking(castle: Castle, crossing: Crossing, tourist: Int, time: Int) -> Pose {
+  claim result.tourist == tourist
+
   position = crossing.party.find_where(member => member == tourist) else panic("not in the party")
   var elapsed = time - crossing.starts - position * timing.gap_in_file
   if elapsed < 0 {
