@@ -100,6 +100,9 @@ pub fn Round.submit(edit self, answer: Answer) -> Bool {
 pub fn Round.replay(edit self, from: Int, until: Int) {
   claim @phase == old @phase
   claim if not @are_roofs_lifted() { identical(self, old self) }
+  claim if @are_roofs_lifted() and 0 <= from <= until <= @length {
+    @time == from and @runs_until == if from < until { some(until) } else { none }
+  }
 
   if not @are_roofs_lifted() { return }
   (start, stop) = (from.clamp(0, @length), until.clamp(0, @length))

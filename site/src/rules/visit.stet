@@ -103,7 +103,9 @@ pub fn Visit.is_ready(self, tourist: Int, place: Place, time: Time) -> Bool {
 pub fn Visit.send(edit self, crossing: Crossing) -> Bool {
   claim if result { @crossings == old @crossings + [crossing] } else { identical(self, old self) }
   claim @castle == old @castle and @group == old @group
+  claim if is_fair(old self, crossing) { result }
 
+  proof fair_is_allowed(self, crossing)
   if not @allows(crossing) { return false }
   places = moved(@last_places, crossing) else return false
 
@@ -121,6 +123,42 @@ pub fn Visit.send(edit self, crossing: Crossing) -> Bool {
   @crossings.push(crossing)
   prove every n in 0..=before.size { @crossings[..n] == before[..n] }
   true
+}
+
+// A party sets off after all the others, from where it's standing, by a way that exists, to a place
+// that has room for it.
+spec fn is_fair(visit: Visit, next: Crossing) -> Bool {
+  visit.crossings.size < most_crossings
+    and every earlier in visit.crossings { earlier.starts < next.starts }
+    and visit.castle.joins(next.from, next.to)
+    and next.starts + 1000 <= next.ends
+    and has_no_repeats(next.party)
+    and every tourist in next.party {
+      tourist < visit.group and visit.locate(tourist, next.starts - 1) == :at(next.from)
+    }
+    and is_possible(next.to, tally(visit.group, visit.crossings, next.to) + next.party.size)
+}
+
+spec fn has_no_repeats(party: [crossing.Tourist]) -> Bool {
+  every later in 0..party.size {
+    every earlier in 0..later { party[earlier] != party[later] }
+  }
+}
+
+proof fn fair_is_allowed(visit: Visit, next: Crossing) {
+  claim if is_fair(visit, next) { visit.allows(next) }
+
+  if is_fair(visit, next) {
+    prove every tourist in next.party { visit.last_places[tourist] == next.from } by {
+      whereabouts.stays_put(
+        visit.crossings,
+        tourist,
+        next.from,
+        next.starts - 1,
+        max(next.starts, visit.finishes),
+      )
+    }
+  }
 }
 
 fn Visit.allows(self, crossing: Crossing) -> Bool {
@@ -143,6 +181,11 @@ fn moved(places: [Place], crossing: Crossing) -> List<Place>? {
       and every place: Place {
         after.count(p => p == place) == places.count(p => p == place) + crossing.change(place)
       }
+  }
+
+  claim if has_no_repeats(crossing.party)
+      and every tourist in crossing.party { places.get(tourist) == crossing.from } {
+    result is not none
   }
 
   var after: List<Place> = places
