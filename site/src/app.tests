@@ -1,5 +1,5 @@
 import test_tabs { becomes_true, css, open_blank_tab, open_tab, wait }
-import ./helpers { answer_known_group, type_keys, watch_to_the_end }
+import ./helpers { answer_known_group, clock, type_keys, watch_to_the_end }
 
 with test_tabs
 
@@ -53,10 +53,6 @@ test "a faster pace runs the visit faster" {
   tab.click("Let them in")
   wait(2s)
   expect expected - 100 < clock(tab) <= expected
-}
-
-fn clock(tab: test_tabs.BrowserTab) -> Int {
-  (tab.attribute(css("progress"), "value") else "").to_int() else panic("there's no clock")
 }
 
 test "every screen fits a phone, with the whole castle in view" {

@@ -1,4 +1,4 @@
-import test_tabs { BrowserTab, becomes_true, open_tab }
+import test_tabs { BoundingBox, BrowserTab, becomes_true, css, open_tab }
 
 pub const known_group = "/?day=thursday&group=1"
 
@@ -10,6 +10,19 @@ pub fn watch_to_the_end(tab: BrowserTab) {
 
 pub fn type_keys(tab: BrowserTab, keys: Str) {
   for key in keys.split(' ') { tab.press(key) }
+}
+
+// The visit's time, while it's being watched.
+pub fn clock(tab: BrowserTab) -> Int {
+  (tab.attribute(css("progress"), "value") else "").to_int() else panic("there's no clock")
+}
+
+// It allows a quarter of a pixel, since positions are rounded when they're drawn.
+pub fn encloses(outer: BoundingBox, inner: BoundingBox) -> Bool {
+  inner.x >= outer.x - 0.25
+    and inner.y >= outer.y - 0.25
+    and inner.x + inner.width <= outer.x + outer.width + 0.25
+    and inner.y + inner.height <= outer.y + outer.height + 0.25
 }
 
 // Answers for a known group of nine. These are its crossings, with the counts worked out by hand.

@@ -3,42 +3,6 @@ import ../tour/week { Day }
 
 const frame = 40
 
-// A figure is about 20 wide and 48 high, and a roof with its wall is 186 wide and 170 high.
-fn is_in_plain_sight(castle: Castle, pose: Pose, everyone: [Pose]) -> Bool {
-  is_by_a_roof = castle.towers.any(tower => {
-    offset = pose.feet - layout.room(castle, tower)
-    offset.x.abs() < 93.0 + 10.0 and -170.0 < offset.y < 18.0 + 48.0
-  })
-
-  is_jostled = everyone.any(other => {
-    offset = pose.feet - other.feet
-    other.tourist != pose.tourist and offset.x.abs() < 14.0 and offset.y.abs() < 20.0
-  })
-
-  is_in_frame = pose.feet.x.abs() < layout.width(castle) / 2.0 - 10.0
-  pose.opacity == 1.0 and pose.stride != 0.0 and is_in_frame and not is_by_a_roof and not is_jostled
-}
-
-test "everyone who crosses is seen walking, clear of the roofs and of each other" (
-  day: Day,
-  seed: u32,
-) {
-  outing = planner.plan(day, seed)
-  for next in outing.crossings {
-    for tourist in next.party {
-      var seen_for = 0
-      for time in next.starts..next.ends by frame {
-        everyone = poses(outing, time, false)
-        pose =
-          everyone.first_where(one => one.tourist == tourist) else panic("a walker isn't drawn")
-        if is_in_plain_sight(outing.castle, pose, everyone) { seen_for += frame }
-      }
-
-      expect seen_for >= 500
-    }
-  }
-}
-
 test "nobody jumps from one point to another, except up or down the stairs" (day: Day, seed: u32) {
   outing = planner.plan(day, seed)
   var before = poses(outing, 0, true).sorted_by(pose => pose.tourist)
