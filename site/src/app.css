@@ -96,6 +96,9 @@ main { display: flex; flex-direction: column; gap: 12px; padding-bottom: 12px }
 
 @media (min-width: 640px) and (orientation: landscape) {
   .app { height: 100dvh }
+
+  /* A second row would push the foot of the picture out of a short window. */
+  .masthead { flex-wrap: nowrap }
   nav { flex: 0 1 420px; order: 0 }
 
   main {

@@ -1,5 +1,6 @@
-import test_tabs { becomes_true, css, open_blank_tab, open_tab, wait }
-import ./helpers { answer_known_group, clock, type_keys, watch_to_the_end }
+import test_tabs { BoundingBox, BrowserTab, becomes_true, css, open_blank_tab, open_tab, wait }
+import ./helpers { answer_known_group, clock, encloses, type_keys }
+import ./tour/week { Day }
 
 with test_tabs
 
@@ -57,22 +58,51 @@ test "a faster pace runs the visit faster" {
 
 test "every screen fits a phone, with the whole castle in view" {
   set_time_limit(120s)
-  (width, height) = each((360, 640), (740, 360))
+  (width, height) = each((360, 640), (640, 360), (740, 360))
   tab = open_blank_tab()
   tab.resize(width, height)
   tab.visit("/?day=sunday&group=2")
-  expect_to_fit(tab, height)
-  watch_to_the_end(tab)
-  expect_to_fit(tab, height)
+  expect_to_fit(tab, width, height)
+  tab.set_frame_rate(5)
+  tab.click("Let them in")
+  wait(12s)
+  expect_to_fit(tab, width, height)
+  expect becomes_true(90s, () => tab.is_visible("Is everyone back aboard?"))
+  expect_to_fit(tab, width, height)
   type_keys(tab, "1 1 1 1 enter")
-  expect_to_fit(tab, height)
+  wait(2s)
+  expect_to_fit(tab, width, height)
 }
 
-fn expect_to_fit(tab: test_tabs.BrowserTab, height: Int) {
+test "each day's whole castle is in view, in a window of any shape" {
+  set_time_limit(120s)
+  tab = open_tab("/")
+  for (width, height) in [(320, 568), (640, 360), (768, 1024), (1280, 800), (2400, 600)] {
+    tab.resize(width, height)
+    for day in Day.all {
+      tab.click(day.title)
+      expect_whole_castle(tab, width, height)
+    }
+  }
+}
+
+fn expect_to_fit(tab: BrowserTab, width: Int, height: Int) {
   expect not tab.overflows_horizontally(css("html"))
     and not tab.overflows_horizontally(css(".paper"))
-  stage = tab.bounding_box(css(".stage"))
-  expect stage.y >= 0.0 and stage.y + stage.height <= F64(height) and stage.height >= 230.0
+  expect tab.bounding_box(css(".stage")).height >= 230.0
+  expect_whole_castle(tab, width, height)
+}
+
+// The stage and the picture each cut off whatever is outside them.
+fn expect_whole_castle(tab: BrowserTab, width: Int, height: Int) {
+  (stage, scene) = (tab.bounding_box(css(".stage")), tab.bounding_box(css(".scene")))
+  expect encloses(BoundingBox { x: 0.0, y: 0.0, width: F64(width), height: F64(height) }, stage)
+  expect encloses(stage, scene)
+  for part in tab.bounding_boxes(
+    css(".roof, .bridge, .doorway, .gravel, .tourist, .shield, .bus")
+  ) {
+    expect encloses(scene, part)
+  }
 }
 
 test "the page survives someone pressing things at random" {

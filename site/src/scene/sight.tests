@@ -1,9 +1,9 @@
 // Every move can be seen. A model of the picture says who's in plain sight, and is quick enough to
 // try on many visits. Chromium then checks that the real drawing keeps to that model.
 import test_tabs { BoundingBox, BrowserTab, css, open_tab, wait }
-import ../helpers { clock, encloses }
+import ../helpers { clock, encloses, type_keys, watch_to_the_end }
 import ../rules/castle { Castle }
-import ../rules/crossing { Crossing }
+import ../rules/crossing { Crossing, largest_group }
 import ../rules/round { longest_step }
 import ../rules/visit { Visit }
 import ../tour/pace { Pace }
@@ -123,5 +123,35 @@ test "figures are drawn where the model has them, and only roofs of its size are
     }
 
     wait(2s)
+  }
+}
+
+test "the roofs cover the rooms until the answer, and are then clear of everyone in them"
+    with test_tabs {
+  set_time_limit(120s)
+  castle = Day.sunday.castle()
+  tab = open_tab("/?day=sunday&group=2")
+  watch_to_the_end(tab)
+  expect_rooms(tab, castle, are_covered: true)
+  type_keys(tab, "1 1 1 1 enter")
+  expect_rooms(tab, castle, are_covered: false)
+  tab.click("Another group")
+  expect_rooms(tab, castle, are_covered: true)
+}
+
+// It tries every spot that anyone could stand on, once the roofs have had time to move.
+fn expect_rooms(tab: BrowserTab, castle: Castle, are_covered: Bool = true) {
+  wait(2s)
+  lens = Lens.measure(tab, castle)
+  roofs = tab.bounding_boxes(css(".roof"))
+  for i, tower in castle.towers {
+    for tourist in 0..largest_group {
+      figure = lens.show(figure_box(layout.spot(castle, tower, tourist)))
+      expect if are_covered {
+        encloses(roofs[i], figure)
+      } else {
+        not roofs.any(roof => roof.overlaps(figure))
+      }
+    }
   }
 }
