@@ -1,5 +1,6 @@
 import test_tabs { BrowserTab, css, open_tab, wait }
 import ../helpers { answer_known_group, known_group, type_keys, watch_to_the_end }
+import ../tour/planner
 
 with test_tabs
 
@@ -40,6 +41,25 @@ test "winding the replay shows the counts at that time, with walkers outdoors" {
   tab.type("Time", "23500")
   expect counts(tab) == "3 1 0: 4 indoors + 5 outdoors = 9"
   expect tab.count(css(".tourist")) == 9 and tab.count(css(".said")) == 0
+}
+
+test "on four towers, the page's counts change just as each party sets off and arrives" {
+  crossings = planner.plan(:sunday, 2).crossings
+  tab = open_tab("/?day=sunday&group=2")
+  watch_to_the_end(tab)
+  type_keys(tab, "0 0 0 0 enter")
+  for time in crossings.flat_map(next => [next.starts - 1, next.starts, next.ends - 1, next.ends]) {
+    // The lawn comes first, and then the towers.
+    var heads = [12, 0, 0, 0, 0]
+    for next in crossings {
+      if next.starts <= time { heads[Int(next.from)] -= next.party.size }
+      if next.ends <= time { heads[Int(next.to)] += next.party.size }
+    }
+
+    tab.type("Time", "{time}")
+    (shields, indoors) = (heads[1..].map(count => "{count}").join(" "), heads[1..].sum())
+    expect counts(tab) == "{shields}: {indoors} indoors + {12 - indoors} outdoors = 12"
+  }
 }
 
 test "the replay plays from the start, pauses, and ends where it began" {
