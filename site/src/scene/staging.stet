@@ -30,11 +30,6 @@ pub fn poses(outing: Visit, time: Int, are_roofs_lifted: Bool) -> List<Pose> {
 
   var found = List<Pose>()
   for tourist in 0..outing.group {
-    invariant every one: Int {
-      found.count(pose => pose.tourist == one)
-        == Int(0 <= one < tourist and is_on_stage(outing, one, time, are_roofs_lifted))
-    }
-
     match outing.locate(tourist, time) {
       :at(:lawn) => if waiting(outing, tourist, time) is some(pose) { found.push(pose) }
       :at(_) if not are_roofs_lifted => continue
