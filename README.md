@@ -8,10 +8,11 @@ missed or counted backward.
 It's a web page of HTML and SVG, written in Stet. Stet's pages are experimental, and this one has
 only been tried in Chromium.
 
-    stet run --watch    # serves it at http://127.0.0.1:8080
-    stet test           # runs the tests
-    stet prove          # proves the claims
-    stet release        # writes the site to site/dist
+    stet run --watch       # serves it at http://127.0.0.1:8080
+    stet test              # runs the tests
+    stet test --scripts    # also checks the picture's pixels
+    stet prove             # proves the claims
+    stet release           # writes the site to site/dist
 
 ## Playing
 
@@ -32,38 +33,68 @@ Sunday has four towers, and up to three clumps on the move at once. Each go brin
 These hold for every visit that the code could make, whatever the planner proposes.
 
 - **The numbers indoors and outdoors add up to the whole group,** at every instant of a visit.
-  Someone who's in the middle of a crossing counts as outdoors. An answer with more people than the
-  group is refused.
-- **No tower goes below zero** after any crossing, or holds more than nine. So the right answer
-  always fits the digits, and it's never marked wrong.
+  Someone who's in the middle of a crossing counts as outdoors.
+- **Each count is what the crossings so far add up to.** At every instant, a tower has exactly those
+  who have arrived there and haven't set off again.
+- **No tower goes below zero,** or holds more than nine, at any instant. So the right answer always
+  fits the digits, and it's never marked wrong.
 - **Nobody changes place except by a crossing.** It starts where they stood, uses one of the castle's
-  doors or bridges, lasts at least a second of the visit's time, and ends before the visit does.
-  Adding up the crossings gives the number who are really in each place at the end.
+  doors or bridges, lasts at least a second of the visit's time, and is walked by its whole party.
+  A visit takes any next crossing that keeps these rules, up to a hundred.
+- **Everyone who's crossing is given exactly one figure.** Someone who's standing in a tower has none
+  until the roofs lift, and the bus doesn't come until every crossing is over. Where a figure goes,
+  and whether it shows, are only tested.
 - **A crossing is offered as the explanation only if it accounts for the entire error.** Counting
   the visit again with that one crossing left out, or turned round, gives exactly the player's number
   for every place. Every such crossing is offered, since look-alikes can't be told apart, and none is
   offered for a right answer.
-- **A round takes one answer, and only once the visit is over.** It can't be wound before then, and
-  its clock moves at most a fifth of a second in one step, however long the browser has stalled.
-- **A blank is never taken for a zero,** and recording a score never lowers a day's stars.
+- **A round takes one answer, and only once its clock has run out.** It can't be wound, and its roofs
+  don't lift, before that answer. Its clock keeps time, but moves at most a fifth of a second in one
+  step, however long the browser has stalled. The length that's worked out for a visit covers all its
+  crossings. That the page gives a round that length is only tested.
+- **An answer says just what's on the sheet.** A blank is never taken for a zero, and a full sheet is
+  refused exactly when it has more people than the group. Filling it in is only tested.
+- **No handler records stars unless the round has taken an answer and the marking has said "right",**
+  and recording never lowers a day's stars. The first part relies on Stet's experimental model of a
+  page. That it's the right day and number of stars is only tested.
+
+The proofs stop at values. None says what a view draws, and apart from the stars, none says what a
+handler passes to the rules.
 
 ### Only tested
 
-No claim covers what's drawn, or the handlers that join the rules to the page.
+**Every move can be seen.** Three checks each cover what the one before takes for granted.
 
-- **That every move can be seen.** For generated visits, each walker is in the frame and clear of the
-  roofs and of other tourists for at least half a second at a stroll. A page test also plays all seven
-  days from nothing but the figures' positions in the picture, and wins.
-- That the planner makes a visit with what its day promises, and that a `Visit` accepts a fair crossing.
-- That the counts on the towers in the middle of a replay, the chart, the marks and the wording of a
-  slip match a visit that was worked out by hand.
-- Pausing, hidden tabs, keys, double clicks, links, saved stars, and the fit on a phone.
+1. In a model of the picture, for generated visits, each walker is in the frame and clear of the roofs
+   and of other tourists for an unbroken half second at a stroll, and three tenths of a second at any
+   pace. The tightest is Sunday's path to Sun, with 0.54 s at a stroll. (scene/sight.tests)
+2. In Chromium, for one visit of each day, the figures are where the model has them, no figure or roof
+   is larger than it says, and only the roofs are drawn in front of the tourists. (scene/sight.tests)
+3. In photographs of one visit of each day, someone really shows on every path and bridge, nobody shows
+   through a roof, and the stragglers show once the roofs lift. (test/pixels.mjs)
+
+A page test also plays all seven days from nothing but the figures' positions, and wins.
+
+These are only tested too:
+
+- That the whole castle is in view, for each day in windows of five shapes, and on phones from the
+  briefing to the replay.
+- That the roofs cover every spot in the rooms until the answer, and are then clear of them all.
+- That the planner makes a visit with what its day promises.
+- That the page shows the proved counts and slips. The shields, the chart, the marks and the wording of
+  a slip match a visit that was worked out by hand, and the shields match a plain count of another.
+- Pausing, hidden tabs, keys, double clicks, links and saved stars.
+
+### Checked as it runs
+
+Some indexes, sums and ranges aren't proved safe, and are checked each time. If one failed, that
+handler or view would stop with an error. The claims speak only of calls that return.
 
 The page has labels and announcements for screen readers, but hasn't been tried with one.
 
 ## The code
 
-All of it is in site/src.
+All of it is in site/src, apart from the script in test/.
 
 | Where | What |
 |-|-|
@@ -74,7 +105,8 @@ All of it is in site/src.
 | game.stet | The state. |
 
 A link holds only a day and a seed, so changing the planner, the castles or the walking times changes
-what an old link shows. It also changes the known visit in helpers.tests.
+what an old link shows. It also changes the known visit in helpers.tests, and the crowded ones in
+scene/sight.tests.
 
 The page uses Stet's look, icons, dialog, toasts and shortcuts. It leaves extra/data_table, because the
 replay's chart is a diagram whose columns are buttons, with arrows across its rows, and has nothing to
