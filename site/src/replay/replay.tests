@@ -112,3 +112,11 @@ test "a replay is at a stroll, whatever the pace was" {
   wait(3s)
   expect tab.texts(css(".under-way .ordinal")) == ["1"]
 }
+
+test "on a phone on its side, a crossing that's picked from the chart plays in view" {
+  set_time_limit(120s)
+  tab = answer_known_group("2 0 3")
+  tab.resize(844, 390)
+  tab.click(css("#crossing-6"))
+  expect tab.bounding_box(css(".stage")).y >= 0.0
+}
