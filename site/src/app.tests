@@ -1,5 +1,7 @@
-import test_tabs { BoundingBox, BrowserTab, becomes_true, css, open_blank_tab, open_tab, wait }
-import ./helpers { answer_known_group, clock, encloses, type_keys }
+import test_tabs { BrowserTab, becomes_true, css, open_blank_tab, open_tab, wait }
+import ./helpers {
+  answer_known_group, at_sundays_question, clock, encloses, type_keys, window_box, window_shapes,
+}
 import ./tour/week { Day }
 
 with test_tabs
@@ -86,6 +88,24 @@ test "each day's whole castle is in view, in a window of any shape" {
   }
 }
 
+test "whichever control plays the replay, the whole castle is in view" {
+  set_time_limit(120s)
+  tab = at_sundays_question()
+  type_keys(tab, "4 0 5 2 enter")
+  wait(2s)
+  controls = [
+    css(".suspect"), css(".play"), "Previous crossing", "Next crossing", "Time", css("#crossing-1"),
+    css("#crossing-18"),
+  ]
+  for (width, height) in window_shapes {
+    tab.resize(width, height)
+    for control in controls {
+      tab.click(control)
+      expect_whole_castle(tab, width, height)
+    }
+  }
+}
+
 fn expect_to_fit(tab: BrowserTab, width: Int, height: Int) {
   expect not tab.overflows_horizontally(css("html"))
     and not tab.overflows_horizontally(css(".paper"))
@@ -96,7 +116,7 @@ fn expect_to_fit(tab: BrowserTab, width: Int, height: Int) {
 // The stage and the picture each cut off whatever is outside them.
 fn expect_whole_castle(tab: BrowserTab, width: Int, height: Int) {
   (stage, scene) = (tab.bounding_box(css(".stage")), tab.bounding_box(css(".scene")))
-  expect encloses(BoundingBox { x: 0.0, y: 0.0, width: F64(width), height: F64(height) }, stage)
+  expect encloses(window_box(width, height), stage)
   expect encloses(stage, scene)
   for part in tab.bounding_boxes(
     css(".roof, .bridge, .doorway, .gravel, .tourist, .shield, .bus")

@@ -2,6 +2,14 @@ import test_tabs { BoundingBox, BrowserTab, becomes_true, css, open_tab }
 
 pub const known_group = "/?day=thursday&group=1"
 
+// Phones and tablets held either way, and a laptop whose window is short.
+pub const window_shapes: List<(Int, Int)> =
+  [(320, 568), (360, 640), (568, 320), (640, 360), (844, 390), (768, 1024), (1280, 570)]
+
+pub fn window_box(width: Int, height: Int) -> BoundingBox {
+  BoundingBox { x: 0.0, y: 0.0, width: F64(width), height: F64(height) }
+}
+
 pub fn watch_to_the_end(tab: BrowserTab) {
   tab.set_frame_rate(5)
   tab.click("Let them in")
@@ -43,5 +51,12 @@ pub fn answer_known_group(digits: Str) -> BrowserTab {
   tab = open_tab(known_group)
   watch_to_the_end(tab)
   type_keys(tab, "{digits} enter")
+  tab
+}
+
+// Sunday has the widest castle, and the longest sheet and chart.
+pub fn at_sundays_question() -> BrowserTab {
+  tab = open_tab("/?day=sunday&group=2")
+  watch_to_the_end(tab)
   tab
 }
