@@ -115,12 +115,17 @@ main { display: flex; flex-direction: column; gap: 12px; padding-bottom: 12px }
   .paper { overflow-y: auto }
 }
 
-/* A phone on its side has no room for the chart beside the castle, so the page scrolls down to it. */
+/* A phone on its side has no room for the replay under the castle. So it goes under the clipboard,
+   and the castle stays in view while they scroll. */
 @media (min-width: 640px) and (orientation: landscape) and (max-height: 560px) {
   .app { height: auto }
   .masthead { padding-block: 4px }
-  main { grid-template-rows: calc(100dvh - 64px) auto }
-  main:has(:global(.chart)) { grid-template-rows: calc(100dvh - 120px) auto }
-  .clipboard { contain: size }
+  main { --stage-height: calc(100dvh - 64px); grid-template-rows: var(--stage-height) auto }
+  .stage { position: sticky; top: 8px; grid-area: 1 / 1 / 3; height: var(--stage-height) }
+  .clipboard { grid-area: 1 / 2; contain: size }
   .paper { gap: 8px }
+
+  /* The verdict is shown whole, so that one scroll goes on through it to the replay. */
+  main:has(:global(.chart)) { grid-template-rows: auto auto }
+  main:has(:global(.chart)) .clipboard { contain: none }
 }
