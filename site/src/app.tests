@@ -123,6 +123,13 @@ fn expect_whole_castle(tab: BrowserTab, width: Int, height: Int) {
   ) {
     expect encloses(scene, part)
   }
+
+  // Nothing that's laid over the picture hides a tourist, a way that they walk or a count.
+  for overlay in tab.bounding_boxes(css(".stage > *"))[1..] {
+    for part in tab.bounding_boxes(css(".tourist, .bridge, .doorway, .gravel, .shield")) {
+      expect not overlay.overlaps(part)
+    }
+  }
 }
 
 test "the page survives someone pressing things at random" {
