@@ -42,7 +42,8 @@ nav button[aria-current="true"] { --gold: #a86c00; background: #fff8e8; color: #
 main { display: flex; flex-direction: column; gap: 12px; padding-bottom: 12px }
 .stage { position: sticky; top: 0; z-index: 2; aspect-ratio: 7 / 5; max-height: 48dvh; width: 100% }
 
-.captions { position: absolute; inset: auto 0 6px; display: grid; justify-items: center }
+/* In a small picture, only the sky has room for a caption. */
+.captions { position: absolute; inset: 6px 0 auto; display: grid; justify-items: center }
 
 .captions p {
   margin: 0;
