@@ -14,3 +14,4 @@ legend {
 .choice { height: 40px }
 .choice:has(:checked) { background: var(--place-ink); color: white; box-shadow: 0 0 0 2px var(--place) }
 .reading { margin: 0; min-height: 1.5em }
+.main-action { width: 100% }

@@ -18,11 +18,10 @@ pub view Question() {
         :ready(said) => "{said.indoors()} indoors + {said.at(:lawn)} on the bus = {@group}"
       }
     </p>
-    <div class="actions">
-      <button id="lift" class="primary main-action" aria-disabled={game.reading is not :ready(_)}>
-        "Lift the roofs"
-      </button>
-    </div>
+    // This is no use until the last row is filled in, so it scrolls with the rows and covers none.
+    <button id="lift" class="primary main-action" aria-disabled={game.reading is not :ready(_)}>
+      "Lift the roofs"
+    </button>
   </form>
 }
 
@@ -59,5 +58,7 @@ pub fn hear_key(event: KeyEvent) {
   }
 
   event.prevent_default()
-  Window.focus(if game.reading is :ready(_) { "lift" } else { "question" })
+
+  // The button brings the sheet's sum into sight with it, or the reason that it's refused.
+  Window.focus(if game.reading == :unfinished { "question" } else { "lift" })
 }
