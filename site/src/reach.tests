@@ -1,17 +1,34 @@
 // What the player needs next is on the screen, and isn't behind anything that stays put while the
 // page scrolls.
-import test_tabs { BrowserTab, css }
-import ./helpers { at_sundays_question, encloses, type_keys, window_box, window_shapes }
+import test_tabs { BoundingBox, BrowserTab, css, open_tab }
+import ./helpers {
+  at_sundays_question, encloses, type_keys, watch_to_the_end, window_box, window_shapes,
+}
 
 with test_tabs
 
 fn expect_in_sight(tab: BrowserTab, width: Int, height: Int, selector: Str) {
-  box = tab.bounding_box(css(selector))
-  expect encloses(window_box(width, height), box)
-  if tab.count(css(".paper {selector}")) > 0 {
-    expect encloses(tab.bounding_box(css(".paper")), box)
-  }
+  expect_on_screen(tab, width, height, selector, tab.bounding_box(css(selector)))
+  expect_uncovered(tab, selector)
+}
 
+// A column of the chart is taller than the room under a small castle, so its middle will do.
+fn expect_focus_in_sight(tab: BrowserTab, width: Int, height: Int) {
+  box = tab.bounding_box(css(":focus"))
+  middle = BoundingBox { ..box, y: box.y + box.height / 2.0, height: 0.0 }
+  expect_on_screen(tab, width, height, ":focus", middle)
+  expect_uncovered(tab, ":focus")
+}
+
+fn expect_on_screen(tab: BrowserTab, width: Int, height: Int, selector: Str, part: BoundingBox) {
+  expect encloses(window_box(width, height), part)
+  if tab.count(css(".paper {selector}")) > 0 {
+    expect encloses(tab.bounding_box(css(".paper")), part)
+  }
+}
+
+fn expect_uncovered(tab: BrowserTab, selector: Str) {
+  box = tab.bounding_box(css(selector))
   for cover in tab.bounding_boxes(css(":is(.stage, .actions, .names):not(:has({selector}))")) {
     expect not cover.overlaps(box)
   }
@@ -31,5 +48,29 @@ test "what a full sheet comes to is in sight, whether it's typed or picked" {
     for tower in ["Rose", "Sun", "Fern", "Moon"] { tab.click("5 in {tower}") }
     tab.hover("Lift the roofs")
     expect_in_sight(tab, width, height, ".reading")
+  }
+}
+
+test "on every screen, whatever Tab reaches is in sight" {
+  set_time_limit(180s)
+  tab = open_tab("/?day=sunday&group=2")
+  tab_to_and_fro(tab, "Stroll", "Let them in")
+  watch_to_the_end(tab)
+  tab_to_and_fro(tab, "0 in Rose", "Lift the roofs")
+  tab.focus("0 in Rose")
+  type_keys(tab, "4 0 5 2 enter")
+  tab_to_and_fro(tab, css(".suspect"), css("#crossing-18"))
+}
+
+fn tab_to_and_fro(tab: BrowserTab, first: Str, last: Str) {
+  tab.focus(first)
+  for (width, height) in window_shapes {
+    tab.resize(width, height)
+    for (key, end) in [("tab", last), ("shift+tab", first)] {
+      while not tab.is_focused(end) {
+        tab.press(key)
+        expect_focus_in_sight(tab, width, height)
+      }
+    }
   }
 }
