@@ -7,8 +7,10 @@
 .steps li { margin: 0 0 4px }
 .steps li::marker { font-weight: 700; color: var(--primary-text) }
 
-/* Where there's little room, the button that starts the game matters most. */
+/* Where there's little room, the button that starts the game matters most. A field that takes
+   the focus is scrolled clear of it. */
 .actions { position: sticky }
+input { scroll-margin-bottom: 62px }
 
 @media (max-width: 639px), (max-height: 660px) {
   .roll-call { display: none }

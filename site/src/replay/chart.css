@@ -2,6 +2,9 @@
 span { display: flex; align-items: center; height: var(--lane) }
 .ordinal { justify-content: center; height: 20px; font-size: 0.72rem; color: var(--muted-foreground) }
 
+/* A column that takes the focus is scrolled clear of the names. A browser leaves one where it is if
+   any of it shows, so this allows for a column's width too. */
+.chart { scroll-padding-inline: calc(5.5em + 36px) 36px }
 .names { position: sticky; left: 0; z-index: 1; padding-right: 8px; background: var(--paper) }
 .names span { justify-content: start; gap: 4px }
 .names span:not(.ordinal) { font-weight: 700; color: var(--place-text) }
