@@ -70,3 +70,10 @@ test "in a short window, the reason for refusing an answer isn't behind the butt
   type_keys(tab, "4 4 4 4 enter")
   expect not tab.bounding_box(css(".reading")).overlaps(tab.bounding_box("Lift the roofs"))
 }
+
+test "Backspace in Sun's row leaves Rose's count alone" {
+  tab = at_the_question()
+  type_keys(tab, "2 1 3")
+  tab.press_in("1 in Sun", "backspace")
+  expect tab.is_checked("2 in Rose") and not tab.is_checked("1 in Sun")
+}
