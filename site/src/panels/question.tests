@@ -77,3 +77,31 @@ test "Backspace in Sun's row leaves Rose's count alone" {
   tab.press_in("1 in Sun", "backspace")
   expect tab.is_checked("2 in Rose") and not tab.is_checked("1 in Sun")
 }
+
+type Approach = tabbed_to | clicked | arrowed
+
+// The count that's picked in each row, with a dash for a blank.
+fn sheet(tab: BrowserTab) -> List<Text> {
+  ["rose", "sun", "fern"].map(tower => {
+    picked = tab.texts(css("fieldset.place-{tower} .choice:has(:checked)"))
+    if picked is [count] { count } else { "-" }
+  })
+}
+
+test "however a row got the focus, Backspace rubs out just that row, and a digit refills it" {
+  (approach, (row, tower)) = (each(Approach.all), each((0, "Rose"), (1, "Sun"), (2, "Fern")))
+  tab = at_the_question()
+  type_keys(tab, "1 1 1")
+  match approach {
+    :tabbed_to => tab.focus("1 in {tower}")
+    :clicked => tab.click("2 in {tower}")
+    :arrowed => tab.press_in("1 in {tower}", "right")
+  }
+
+  var expected: List<Text> = ["1", "1", "1"]
+  for (key, count) in [("backspace", "-"), ("backspace", "-"), ("5", "5")] {
+    tab.press(key)
+    expected[row] = count
+    expect sheet(tab) == expected
+  }
+}
