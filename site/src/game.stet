@@ -65,8 +65,9 @@ pub fn play_or_pause() {
 }
 
 pub fn point_at(row: Int) { @sheet.point_at(row) }
+pub fn leave(row: Int) { @sheet.leave(row) }
 pub fn write(count: Digit) { @sheet.write(count) }
-pub fn erase() { @sheet.erase() }
+pub fn erase(row: Int) { @sheet.erase(row) }
 
 pub fn choose(row: Int, count: Digit) {
   point_at(row)

@@ -30,6 +30,8 @@ view CountRow(row: Int, tower: Place) {
     class="place-{tower.name}"
     class.next={game.sheet.cursor == row}
     on.focusin={game.point_at(row)}
+    on.focusout={game.leave(row)}
+    on.keydown={hear_key_in_row(event, row)}
   >
     <legend><Emblem place={tower}/>{tower.title}</legend>
     for count in 0..=tower_capacity {
@@ -47,11 +49,20 @@ view CountRow(row: Int, tower: Place) {
   </fieldset>
 }
 
-// Digits fill in the towers from left to right. After the last, Enter lifts the roofs.
+// In a row, Backspace rubs out that row.
+fn hear_key_in_row(event: KeyEvent, row: Int) {
+  if event.key != "Backspace" { return }
+  game.erase(row)
+  event.prevent_default()
+  event.stop_propagation()
+}
+
+// Digits fill in the towers from left to right, and Backspace goes back one. After the last, Enter
+// lifts the roofs.
 pub fn hear_key(event: KeyEvent) {
   if event.ctrl or event.alt or event.meta or event.repeat { return }
   if event.key == "Backspace" {
-    game.erase()
+    game.erase(game.sheet.cursor - 1)
   } else {
     number = event.key.to_int() else return
     game.write(Digit.of(number) else return)

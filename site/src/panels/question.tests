@@ -105,3 +105,9 @@ test "however a row got the focus, Backspace rubs out just that row, and a digit
     expect sheet(tab) == expected
   }
 }
+
+test "after tabbing on past the last row, Backspace goes back to that row" {
+  tab = at_the_question()
+  type_keys(tab, "1 2 3 shift+tab tab backspace")
+  expect sheet(tab) == ["1", "2", "-"]
+}

@@ -23,17 +23,22 @@ pub fn Sheet.point_at(edit self, row: Int) {
   if 0 <= row < @counts.size { @cursor = row }
 }
 
+// Moves on from a row that was only looked at, unless it's still to be filled in.
+pub fn Sheet.leave(edit self, row: Int) {
+  if @cursor == row and @counts.get(row) is some(some(_)) { @cursor += 1 }
+}
+
 pub fn Sheet.write(edit self, digit: Digit) {
   if @cursor == @counts.size { return }
   @counts[@cursor] = digit
   @cursor += 1
 }
 
-// Rubs out the row before the cursor, as Backspace would.
-pub fn Sheet.erase(edit self) {
-  if @cursor == 0 { return }
-  @cursor -= 1
-  @counts[@cursor] = none
+// Rubs out a row, and points at it.
+pub fn Sheet.erase(edit self, row: Int) {
+  if not 0 <= row < @counts.size { return }
+  @counts[row] = none
+  @cursor = row
 }
 
 pub fn Sheet.read(self, group: GroupSize) -> Reading {
