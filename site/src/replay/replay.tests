@@ -129,3 +129,10 @@ test "on a small screen, the caption doesn't hide the crowd" {
   caption = tab.bounding_box(css(".captions p"))
   expect not tab.bounding_boxes(css(".tourist")).any(figure => figure.overlaps(caption))
 }
+
+test "holding an arrow key on the slider for a second winds through a whole crossing" {
+  tab = answer_known_group("2 0 3")
+  tab.type("Time", "0")
+  for _ in 0..25 { tab.press_in("Time", "right") }
+  expect counts(tab) == "2 0 0: 2 indoors + 7 outdoors = 9"
+}
