@@ -136,3 +136,21 @@ test "holding an arrow key on the slider for a second winds through a whole cros
   for _ in 0..25 { tab.press_in("Time", "right") }
   expect counts(tab) == "2 0 0: 2 indoors + 7 outdoors = 9"
 }
+
+fn slider(tab: BrowserTab) -> Int { tab.value("Time").to_int() else panic("that's not a time") }
+
+// A step has to be long enough to see, and too short to skip the briefest look at a walker.
+test "each arrow key winds the replay a little in its own direction, as far as its ends" {
+  tab = answer_known_group("2 0 3")
+  length = slider(tab)
+  for (key, direction) in [("right", 1), ("up", 1), ("left", -1), ("down", -1)] {
+    tab.type("Time", "9000")
+    tab.press_in("Time", key)
+    expect 100 <= (slider(tab) - 9000) * direction <= 250
+
+    end = if direction > 0 { length } else { 0 }
+    tab.type("Time", "{end - direction * 10}")
+    tab.press_in("Time", key)
+    expect slider(tab) == end
+  }
+}
