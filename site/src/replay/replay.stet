@@ -3,6 +3,9 @@ import ../game
 import ../rules/census { take_census }
 import ./chart { Chart }
 
+// How many milliseconds an arrow key winds.
+const arrow_step = 200
+
 pub view Replay() {
   live census = take_census(game.outing, game.round.time)
   live is_running = game.round.is_running()
@@ -33,6 +36,7 @@ pub view Replay() {
         max={game.round.length}
         value={Int(game.round.time)}
         on.input={game.wind_to(value)}
+        on.keydown={hear_arrow(event)}
       />
       <p class="head-count">
         <span class="census">
@@ -49,4 +53,16 @@ pub view Replay() {
     </div>
     <Chart/>
   </section>
+}
+
+// The slider's own step is a millisecond, so that it can stop just where a crossing does.
+fn hear_arrow(event: KeyEvent) {
+  if event.ctrl or event.alt or event.meta { return }
+  match event.key {
+    "ArrowRight" | "ArrowUp" => game.wind_to(game.round.time + arrow_step)
+    "ArrowLeft" | "ArrowDown" => game.wind_to(game.round.time - arrow_step)
+    else => return
+  }
+
+  event.prevent_default()
 }
