@@ -30,3 +30,10 @@ test "a damaged link still gives a game" {
   )
   expect open_tab("/?{query}").is_visible("7 tourists, 2 towers")
 }
+
+test "a link that names only a day doesn't bring that day back after another is chosen" {
+  tab = open_tab("/?day=sunday")
+  tab.click("Monday")
+  tab.reload()
+  expect tab.is_visible("Monday · Little Wicket")
+}
