@@ -37,3 +37,10 @@ test "a link that names only a day doesn't bring that day back after another is 
   tab.reload()
   expect tab.is_visible("Monday · Little Wicket")
 }
+
+test "whatever a link named, choosing a day leaves the address saying none of it" {
+  parts = [each("", "day=sunday", "day=someday"), each("", "group=5", "group=")]
+  tab = open_tab("/?{parts.join("&")}")
+  tab.click("Tuesday")
+  expect not tab.address().contains("day") and not tab.address().contains("group")
+}
