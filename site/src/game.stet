@@ -42,8 +42,8 @@ fn is_at(index: Int) -> Bool {
 
 // Gives up whatever is going on, and brings a new group to this day's castle.
 pub fn go_to(chosen: Day) {
-  // A reload would otherwise bring back the link's group.
-  if router.query("group") is not none { router.replace("?") }
+  // A reload would otherwise bring back the link's day and group.
+  if router.query("day") is not none or router.query("group") is not none { router.replace("?") }
   @last_shown = none
   @day = chosen
   @seed = Random.below(seed_count)
