@@ -1,6 +1,6 @@
 #!/usr/bin/env node
-// Checks that a choice shows when it's picked, in the high-contrast mode in which a browser drops
-// the page's own colors. A page test can't turn that on, so this drives Chromium on the built site.
+// Checks that every choice shows when it's picked, in the high-contrast mode in which a browser
+// drops the page's colors. A page test can't turn that on, so this drives Chromium on the built site.
 import { spawn } from "node:child_process";
 import { once } from "node:events";
 import { mkdtempSync, readFile, rmSync } from "node:fs";
@@ -73,16 +73,27 @@ async function expectToShow(input) {
   await evaluate(`${input}.click()`);
   const after = await send("Page.captureScreenshot", { clip });
   if (before.data === after.data) {
-    console.log(`${await evaluate(`${input}.ariaLabel`)} looks the same once it's picked`);
+    console.log(`${await evaluate(`${input}.ariaLabel ?? ${input}.role`)} looks the same once it's picked`);
     process.exitCode = 1;
   }
+}
+
+// The first may be picked already, so it's tried last.
+async function expectEveryChoiceToShow() {
+  const inputs = `document.querySelectorAll("input")`;
+  const count = await evaluate(`${inputs}.length`);
+  for (let i = 1; i <= count; i++) await expectToShow(`${inputs}[${i % count}]`);
 }
 
 try {
   await serveSite();
   await openInHighContrast("/?day=monday&group=2");
   await waitFor(".paces");
-  await expectToShow(`document.querySelector("[aria-label=Dash]")`);
+  await expectEveryChoiceToShow();
+  await evaluate(`document.querySelector("[aria-label=Dash]").click()`);
+  await evaluate(`document.querySelector(".main-action").click()`);
+  await waitFor("#question");
+  await expectEveryChoiceToShow();
 } finally {
   chromium.kill();
   await once(chromium, "close");
