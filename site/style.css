@@ -51,6 +51,9 @@
 .choice:hover { box-shadow: inset 0 0 0 2px var(--border) }
 .choice:has(:focus-visible) { outline: 2px solid var(--foreground); outline-offset: 1px; z-index: 1 }
 
+/* High contrast would drop the colors that show which tile is picked. */
+.choice:has(:checked) { forced-color-adjust: none }
+
 .actions { bottom: 0; z-index: 1; display: flex; gap: 6px; padding-block: 6px; background: var(--paper) }
 
 /* On a phone, what takes the focus mustn't end up behind the castle. */
