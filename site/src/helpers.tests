@@ -3,8 +3,9 @@ import test_tabs { BoundingBox, BrowserTab, becomes_true, css, open_tab }
 pub const known_group = "/?day=thursday&group=1"
 
 // Phones and tablets held either way, and a laptop whose window is short.
-pub const window_shapes: List<(Int, Int)> =
-  [(320, 568), (360, 640), (568, 320), (640, 360), (844, 390), (768, 1024), (1280, 570)]
+pub const window_shapes: List<(Int, Int)> = [
+  (320, 568), (360, 640), (568, 320), (640, 360), (844, 390), (768, 1024), (1280, 570),
+]
 
 pub fn window_box(width: Int, height: Int) -> BoundingBox {
   BoundingBox { x: 0.0, y: 0.0, width: F64(width), height: F64(height) }

@@ -111,3 +111,12 @@ test "after tabbing on past the last row, Backspace goes back to that row" {
   type_keys(tab, "1 2 3 shift+tab tab backspace")
   expect sheet(tab) == ["1", "2", "-"]
 }
+
+test "every count from none to nine can be picked, and typed" {
+  tab = at_the_question()
+  for count in 0..=9 {
+    tab.click("{count} in Rose")
+    tab.press("{9 - count}")
+    expect sheet(tab) == ["{count}", "{9 - count}", "-"]
+  }
+}

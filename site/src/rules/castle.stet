@@ -6,7 +6,9 @@ pub data Route { a: Place, b: Place }
 
 pub fn Route.is_door(self) -> Bool { @a == :lawn or @b == :lawn }
 
+// Its towers are the first few, in order, which is how an answer's rows are matched to them.
 pub data Castle { name: Text, towers: List<Place>, tall_towers: List<Place>, routes: List<Route> }
+  where towers.size <= 4 and towers == Place.all[1..1 + towers.size]
 
 pub fn Castle.has(self, place: Place) -> Bool { place == :lawn or @towers.has(place) }
 
