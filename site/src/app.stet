@@ -19,6 +19,9 @@ import ./words
 // Whatever is pressed, stars are recorded only for an answer that the round took, and that's right.
 claim before Progress.record { Round.submit returned true and Answer.is_right returned true }
 
+// Nothing else writes over what's saved.
+claim never uses Storage.set except [game.submit]
+
 view Page() {
   <div class="app" on.keydown={commands.hear_key(event)}>
     <header class="masthead">

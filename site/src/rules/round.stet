@@ -65,10 +65,11 @@ pub fn Round.advance(edit self, elapsed: Int) {
   claim @are_roofs_lifted() == old @are_roofs_lifted()
   claim old @phase == :watching or @phase == old @phase
 
-  // A running clock keeps time, a stopped one stays put, and the end of the visit brings the
-  // question.
+  // A running clock keeps time, even on a slow device, and runs until its stop. A stopped one stays
+  // put, and the end of the visit brings the question.
   claim match old @runs_until {
-    some(stop) => if 0 <= elapsed <= 200 { @time == min(old @time + elapsed, stop) }
+    some(stop) => @time == min(old @time + min(max(elapsed, 0), 200), stop)
+      and @runs_until == if @time < stop { some(stop) } else { none }
     none => identical(self, old self)
   }
 
@@ -90,6 +91,7 @@ pub fn Round.advance(edit self, elapsed: Int) {
 pub fn Round.submit(edit self, answer: Answer) -> Bool {
   claim result == (old @phase == :asking)
   claim if result { @phase == :reviewing(answer) } else { identical(self, old self) }
+  claim @time == old @time and @length == old @length and @runs_until == old @runs_until
 
   if @phase != :asking { return false }
   @phase = :reviewing(answer)
@@ -98,7 +100,7 @@ pub fn Round.submit(edit self, answer: Answer) -> Bool {
 
 // Winds a replay to `from`, and plays it as far as `until` if that's later.
 pub fn Round.replay(edit self, from: Int, until: Int) {
-  claim @phase == old @phase
+  claim @phase == old @phase and @length == old @length
   claim if not @are_roofs_lifted() { identical(self, old self) }
   claim if @are_roofs_lifted() and 0 <= from <= until <= @length {
     @time == from and @runs_until == if from < until { some(until) } else { none }

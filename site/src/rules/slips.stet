@@ -19,6 +19,9 @@ pub fn explanations(visit: Visit, answer: Answer) -> List<Slip> {
     }
   }
 
+  // No crossing is offered twice, so the page can say how many there are.
+  claim every i in 1..result.size { result[i - 1].index < result[i].index }
+
   // Nobody who was right is told that they slipped.
   claim if answer.is_right(visit) { result.is_empty() }
 

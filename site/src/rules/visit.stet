@@ -128,7 +128,7 @@ pub fn Visit.send(edit self, crossing: Crossing) -> Bool {
 // A party sets off after all the others, from where it's standing, by a way that exists, to a place
 // that has room for it.
 spec fn is_fair(visit: Visit, next: Crossing) -> Bool {
-  visit.crossings.size < most_crossings
+  visit.crossings.size < 100
     and every earlier in visit.crossings { earlier.starts < next.starts }
     and visit.castle.joins(next.from, next.to)
     and next.starts + 1000 <= next.ends
