@@ -1,5 +1,5 @@
 import test_tabs { BrowserTab, css, open_tab, wait }
-import ../helpers { answer_known_group, type_keys }
+import ../helpers { answer_known_group, type_keys, watch_to_the_end }
 import ../tour/week { Day }
 
 with test_tabs
@@ -55,6 +55,10 @@ test "someone who counts what the picture shows is right" {
   expect tab.texts(css(".count")) == digits and tab.texts(css(".marks strong")) == digits
   expect tab.count(css(".tourist")) == counts.sum()
   expect tab.count(css(".confetti")) > 0 and tab.count(css(".said")) == 0
+  stars = tab.texts(css("nav .stars"))
+  for i, other in Day.all {
+    expect stars[i] == if other == day { "★★★" } else { "☆☆☆" }
+  }
 }
 
 test "a wrong count is marked on the clipboard and on its tower, and the next group starts afresh" {
@@ -69,6 +73,15 @@ test "a wrong count is marked on the clipboard and on its tower, and the next gr
   tab.click("On to Tuesday")
   expect tab.is_visible("8 tourists, 2 towers")
   expect tab.count(css(".lifted, .shield, .bus")) == 0 and tab.count(css(".tourist")) == 8
+}
+
+test "the next go at a day isn't the visit whose answer has just been shown" {
+  tab = answer_known_group("2 0 3")
+  seen = tab.texts(css(".column"))
+  tab.click(each("Another group", "Thursday"))
+  watch_to_the_end(tab)
+  type_keys(tab, "2 0 3 enter")
+  expect tab.count(css(".column")) == seen.size and tab.texts(css(".column")) != seen
 }
 
 test "a double click doesn't carry on into the next panel" {

@@ -93,6 +93,15 @@ test "a crossing can be played by itself, and its neighbors stepped to" {
   expect current(tab) == ["1"]
 }
 
+test "the spotlight is on the crossing's own party, and nobody else" {
+  tab = answer_known_group("2 0 3")
+  for index, next in planner.plan(:thursday, 1).crossings {
+    tab.click(css("#crossing-{index + 1}"))
+    expect tab.count(css(".halo")) == next.party.size
+    for tourist in next.party { expect tab.count(css("#tourist-{tourist} .halo")) == 1 }
+  }
+}
+
 test "leaving in the middle of a replay, for a day with fewer crossings, stops it" {
   tab = answer_known_group("2 0 3")
   tab.click(css("#crossing-11"))

@@ -10,6 +10,26 @@ test "a visit is what its day's briefing promises" (day: Day, seed: u32) {
   }
 }
 
+// This doesn't ask is_lively, so that loosening that can't loosen the test too.
+test "people cross bridges, some come out again, and from Thursday on they overlap" {
+  day = each(Day.all)
+  for seed in 0..100 {
+    crossings = plan(day, seed).crossings
+    expect crossings.any(next => next.from != :lawn and next.to != :lawn)
+    expect crossings.any(next => next.to == :lawn)
+
+    in_company = crossings.count(next => {
+      crossings.count(other => other.starts < next.ends and next.starts < other.ends) > 1
+    })
+
+    expect if day is :monday | :tuesday | :wednesday {
+      in_company == 0
+    } else {
+      in_company * 2 >= crossings.size
+    }
+  }
+}
+
 test "a visit is over within a minute and a quarter" (day: Day, seed: u32) {
   expect plan(day, seed).finishes < 75_000
 }
