@@ -11,6 +11,7 @@ import { setTimeout as sleep } from "node:timers/promises";
 
 const contentTypes = { ".html": "text/html", ".js": "text/javascript", ".css": "text/css" };
 
+// Returns its address.
 async function serveSite() {
   const server = createServer((request, response) => {
     const path = new URL(request.url, "http://localhost").pathname.replace(/\/$/, "/index.html");
@@ -19,7 +20,8 @@ async function serveSite() {
       response.end(body);
     });
   });
-  await once(server.listen(process.env.PORT, "127.0.0.1").unref(), "listening");
+  await once(server.listen(0, "127.0.0.1").unref(), "listening");
+  return `http://127.0.0.1:${server.address().port}`;
 }
 
 // Chromium reads commands from one pipe and answers on another, each ended by a zero byte.
@@ -58,12 +60,12 @@ async function waitFor(selector) {
   while (!(await evaluate(`document.querySelector("${selector}") !== null`))) await sleep(100);
 }
 
-async function openInHighContrast(address) {
+async function openInHighContrast(url) {
   const { targetId } = await send("Target.createTarget", { url: "about:blank" });
   ({ sessionId } = await send("Target.attachToTarget", { targetId, flatten: true }));
   await send("Emulation.setDeviceMetricsOverride", { width: 1000, height: 800, deviceScaleFactor: 1, mobile: false });
   await send("Emulation.setEmulatedMedia", { features: [{ name: "forced-colors", value: "active" }] });
-  await send("Page.navigate", { url: `http://127.0.0.1:${process.env.PORT}${address}` });
+  await send("Page.navigate", { url });
 }
 
 // A click from a script brings no hover or focus ring, which could pass for the choice showing.
@@ -86,8 +88,7 @@ async function expectEveryChoiceToShow() {
 }
 
 try {
-  await serveSite();
-  await openInHighContrast("/?day=monday&group=2");
+  await openInHighContrast(`${await serveSite()}/?day=monday&group=2`);
   await waitFor(".paces");
   await expectEveryChoiceToShow();
   await evaluate(`document.querySelector("[aria-label=Dash]").click()`);
