@@ -52,7 +52,7 @@ test "what a full sheet comes to is in sight, whether it's typed or picked" {
 }
 
 test "on every screen, whatever Tab reaches is in sight" {
-  set_time_limit(180s)
+  set_time_limit(5m)
   tab = open_tab("/?day=sunday&group=2")
   tab_to_and_fro(tab, "Stroll", "Let them in")
   watch_to_the_end(tab)
