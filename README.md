@@ -3,7 +3,8 @@
 A game of keeping count. Tourists wander into a small castle, over the bridges between its towers
 and sometimes out again. When the bus comes, you say how many are still in each tower. Then the roofs
 lift for a replay, and if you were wrong, the page looks for the one crossing that you may have
-missed or counted backward.
+missed, counted backward or miscounted. With radio checks, you also give your counts twice on the way,
+and each stretch is explained by itself.
 
 It's a web page of HTML and SVG, written in Stet. Stet's pages are experimental, and this one has
 only been tried in Chromium.
@@ -13,26 +14,6 @@ only been tried in Chromium.
     stet test --scripts    # also checks the picture's pixels, and high contrast
     stet prove             # proves the claims
     stet release           # writes the site to site/dist
-
-## Open questions for the owner
-
-The spec doesn't settle these. The examples are from `/?day=thursday&group=1`.
-
-1. **Should a slip be offered if the player's own count would have gone below zero?** The answer 0 0 3
-   gets "Did you miss crossing 1?", which fits the final numbers, but would have had Rose at -2 on the
-   way. Such slips could be left out, or listed last.
-2. **Should several slips be offered?** The spec says "a single crossing". Today every one that fits is
-   listed. The page could instead name one only when no other fits.
-3. **Should the chart and the shields always agree?** The chart counts whole crossings in the order that
-   they start, and the shields count an instant. So crossing 2's column has 3 in Rose, but its replay
-   stops with 1 there, as a pair has set off meanwhile. A party also counts as outdoors until its last
-   member stops, even those who are standing in a room. The shields could instead follow each person.
-4. **Should a group whose answer has been shown still earn stars?** Reloading a link brings it back, so
-   anyone can look and then take three. Links could earn none.
-5. **Should a go survive a reload, or a press on a day?** Today either one ends it without asking. Only
-   the stars are saved.
-6. **Is 0.3 s in plain sight enough at Dash?** No person has tried it. On a small phone, a figure is only
-   about 11 pixels tall. A longer look needs a slower Dash, or a longer path to Sun on Sunday.
 
 ## Playing
 
@@ -45,8 +26,46 @@ Sunday has four towers, and up to three clumps on the move at once. Each go brin
   crossing.
 - **A perfect count** earns one, two or three stars, by its pace. Each day's best is kept in your
   browser. Every day is open from the start, and pausing or having the crossings spelled out costs nothing.
-- **Dare a friend** copies a link to the same group.
+- **Dare a friend** copies a link to the same group. It has `radio=on` exactly when the go had checks.
 - **Keys:** P starts and pauses, J and K step through a replay, and ? opens the help.
+
+### Slips
+
+A slip is one crossing that was missed or counted backward, or a party of two or more that was taken for
+one more or one fewer than it was. Every slip that alone gives exactly your numbers is listed, in the
+order of the crossings. That includes one that would have taken your own count below zero on the way.
+
+### Radio checks
+
+- **The switch** in the briefing is off at first, fixed once the tourists set off, and kept from go to go
+  until a reload, as the pace is. A link with `radio=on` turns it on, and so does **Another group, with
+  radio checks**, which follows a wrong answer without them.
+- **There are two checks,** after a third and two thirds of the crossings, rounded down. The crossings and
+  their order are the same as without checks, but the next stretch's parties wait until everyone has arrived.
+- **At a check** the clock stops, and a blank sheet asks for each tower's count so far, with the final
+  sheet's keys and refusals. Only a count that's taken resumes the visit, and the next party sets off at
+  least half a second later at any pace. The roofs stay down and no bus comes. Until the final answer,
+  nothing shows a true count, a count that you gave, or whether it was right.
+- **Marks and stars** go by the final count alone.
+- **The verdict** shows each stretch's closing count as given and as it was, and the first that applies:
+  1. It's right, whatever came before.
+  2. It's carried: counting the stretch correctly from your previous count gives it. The first stretch
+     starts from empty towers.
+  3. Every single slip in the stretch that leads from your previous count to exactly this one.
+  4. No single slip explains the stretch.
+- **The replay** has the visit as it was watched, and doesn't stop at the checks. Its chart shows where
+  each fell and what was said, with wrong numbers marked.
+
+### Limits
+
+- **The chart and the shields can differ.** The chart counts whole crossings in the order that they start,
+  and the shields count an instant, at which another party may have set off. A party counts as outdoors
+  until its last member stops.
+- **A link's group earns stars even after its answer has been seen.**
+- **A reload, or a press on a day, ends a go** without asking. Only the stars are saved.
+- **A walker may be in plain sight for as little as 0.3 s,** which is enough at any pace.
+- **On a phone on its side,** the clipboard narrows to Pause and any spelled-out crossings while the tourists
+  walk. At 640 by 360, that draws Sunday's castle at least half as wide again as it is beside a sheet.
 
 ## The rules that it keeps
 
