@@ -13,7 +13,7 @@ pub view Help() {
         "Keep a count for each tower. If Rose has 3 and Sun has 1, and a pair crosses from Rose to Sun, then “three, one” becomes “one, three”."
       </p>
       <p>
-        "When the bus comes, pick your counts, or type them from left to right and press Enter. Then the roofs lift. If you’re wrong, the page looks for one crossing, missed or counted backward, that would explain the whole error."
+        "When the bus comes, pick your counts, or type them from left to right and press Enter. Then the roofs lift. If you’re wrong, the page looks for one slip that would explain the whole error: a crossing that you missed or counted backward, or a party that you took for one more or one fewer."
       </p>
       <shortcuts.Sheet commands={commands.all}/>
       <button class="primary" on.click={commands.close_help()}>"Got it"</button>

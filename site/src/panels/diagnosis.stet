@@ -11,7 +11,7 @@ pub view Diagnosis() {
     if @count == 0 {
       <h3>"No single slip explains it"</h3>
       <p>
-        "No one crossing, missed or counted backward, gives exactly your numbers. Step through the replay to see where you lost them."
+        "No one crossing, missed, counted backward or out by one tourist, gives exactly your numbers. Step through the replay to see where you lost them."
       </p>
     } else {
       <h3>
@@ -31,6 +31,7 @@ pub view Diagnosis() {
 
 view Suspect(slip: Slip) {
   live crossing = game.outing.crossings[slip.index]
+  live counted = slip.kind.heads_counted(@crossing).with_noun("tourist", "tourists")
   live is_crowded =
     game.outing.crossings.any(other => other != @crossing and other.overlaps(@crossing))
 
@@ -44,6 +45,7 @@ view Suspect(slip: Slip) {
         match slip.kind {
           :missed => "Did you miss crossing {slip.index + 1}?"
           :reversed => "Did you count crossing {slip.index + 1} backward?"
+          :one_fewer | :one_more => "Did you count crossing {slip.index + 1} as {@counted}?"
         }
       </strong>
       <small>

@@ -45,6 +45,18 @@ test "slips that can't be told apart are all offered" {
   expect tab.texts(css(".suspect small"))[0] == "2 tourists into Rose"
 }
 
+test "a party that was miscounted by one is named, in its crossing's turn" {
+  tab = answer_known_group("3 0 2")
+  expect tab.texts(css(".suspect strong"))
+    == ["Did you count crossing 3 as 1 tourist?", "Did you count crossing 11 as 1 tourist?"]
+
+  expect answer_known_group("3 0 3").texts(css(".suspect strong")) == [
+    "Did you count crossing 1 as 3 tourists?",
+    "Did you miss crossing 4?",
+    "Did you count crossing 8 as 3 tourists?",
+  ]
+}
+
 test "no crossing is blamed when it would explain only part of the error" {
   // Missing crossing 10 would explain Sun and Fern, but Rose is wrong too.
   tab = answer_known_group("3 1 2")

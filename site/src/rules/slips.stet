@@ -4,7 +4,8 @@ import ./crossing { Crossing, tally }
 import ./place { Place }
 import ./visit { Visit }
 
-pub type SlipKind = missed | reversed
+// The last two are a party of two or more that was taken for one fewer, or one more, than it was.
+pub type SlipKind = missed | reversed | one_fewer | one_more
 
 // `index` is the crossing's position in the visit.
 pub data Slip { index: Int, kind: SlipKind }
@@ -35,43 +36,49 @@ pub fn explanations(visit: Visit, answer: Answer) -> List<Slip> {
   found
 }
 
-// Missing a crossing leaves out its change, and reversing it also makes the opposite one.
+// How many tourists someone who made this slip believes went the crossing's way.
+pub fn SlipKind.heads_counted(self, crossing: Crossing) -> Int {
+  match self {
+    :missed => 0
+    :reversed => -crossing.party.size
+    :one_fewer => crossing.party.size - 1
+    :one_more => crossing.party.size + 1
+  }
+}
+
+// A slip leaves the crossing's two ends wrong by the same number, and every other place right.
 fn accounts_for(visit: Visit, slip: Slip, answer: Answer) -> Bool {
   require 0 <= slip.index < visit.crossings.size
   claim result == leads_to(visit, slip, answer)
 
-  proof size_of_error(visit, slip)
   crossing = visit.crossings[slip.index]
-  times = if slip.kind == :missed { 1 } else { 2 }
-  Place.all.all(
-    place => visit.remaining(place) - answer.at(place) == times * crossing.change(place)
-  )
+  if slip.kind is :one_fewer | :one_more and crossing.party.size < 2 { return false }
+  extra = slip.kind.heads_counted(crossing) - crossing.party.size
+  Place.all.all(place => {
+    error = if place == crossing.to { extra } else if place == crossing.from { -extra } else { 0 }
+    answer.at(place) == visit.remaining(place) + error
+  })
 }
 
 // Whether someone who made this slip and no other would give this answer, for every place.
 spec fn leads_to(visit: Visit, slip: Slip, answer: Answer) -> Bool {
-  0 <= slip.index < visit.crossings.size and every place: Place {
-    tally(visit.group, as_noticed(visit, slip), place) == answer.at(place)
-  }
+  0 <= slip.index < visit.crossings.size
+    and (slip.kind is :missed | :reversed or visit.crossings[slip.index].party.size >= 2)
+    and every place: Place {
+      tally(visit.group, visit.crossings[..slip.index], place)
+          + as_noticed(visit.crossings[slip.index], slip.kind, place)
+          + visit.crossings[slip.index + 1..].sum(later => later.change(place))
+        == answer.at(place)
+    }
 }
 
-// The crossings that someone who made this slip believes they saw.
-spec fn as_noticed(visit: Visit, slip: Slip) -> [Crossing] {
-  require 0 <= slip.index < visit.crossings.size
-
-  real = visit.crossings[slip.index]
-  (before, after) = (visit.crossings[..slip.index], visit.crossings[slip.index + 1..])
-  match slip.kind {
-    :missed => before + after
-    :reversed => before + [Crossing { ..real, from: real.to, to: real.from }] + after
-  }
-}
-
-proof fn size_of_error(visit: Visit, slip: Slip) {
-  require 0 <= slip.index < visit.crossings.size
-  claim every place: Place {
-    change = visit.crossings[slip.index].change(place)
-    tally(visit.group, visit.crossings, place) - tally(visit.group, as_noticed(visit, slip), place)
-      == if slip.kind == :missed { change } else { 2 * change }
+// What someone who slipped at this crossing believes it did to a place's count.
+spec fn as_noticed(real: Crossing, kind: SlipKind, place: Place) -> Int {
+  one_tourist = Int(place == real.to) - Int(place == real.from)
+  match kind {
+    :missed => 0
+    :reversed => Crossing { ..real, from: real.to, to: real.from }.change(place)
+    :one_fewer => real.change(place) - one_tourist
+    :one_more => real.change(place) + one_tourist
   }
 }

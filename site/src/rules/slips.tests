@@ -35,18 +35,28 @@ test "a right answer needs no explanation" { expect explain(3, 3, 1) == [] }
 
 test "a missed crossing is found, at a bridge or at a door" {
   expect explain(3, 4, 0) == [(3, :missed)]
-  expect explain(4, 3, 1) == [(5, :missed)]
+  expect explain(4, 3, 1) == [(0, :one_more), (5, :missed)]
 }
 
 test "a crossing that was counted backward is found" { expect explain(5, 3, 1) == [(5, :reversed)] }
 
+test "a party that was taken for one more or one fewer is found" {
+  expect explain(2, 3, 1) == [(0, :one_fewer)]
+  expect explain(2, 4, 1) == [(2, :one_more)]
+}
+
+test "a lone tourist isn't taken for a pair, or a party for two fewer than it was" {
+  expect explain(3, 2, 2) == []
+  expect explain(1, 3, 1) == []
+}
+
 test "all the slips that give the same error are offered" {
-  expect explain(4, 2, 1) == [(1, :missed), (4, :missed)]
+  expect explain(4, 2, 1) == [(1, :missed), (2, :one_fewer), (4, :missed)]
   expect explain(5, 1, 1) == [(1, :reversed), (2, :missed), (4, :reversed)]
 }
 
 test "a crossing that explains only part of the error isn't offered" {
   expect explain(4, 4, 0) == []  // Two were missed.
   expect explain(4, 2, 2) == []  // One was missed, and Fern is wrong as well.
-  expect explain(2, 4, 1) == []  // The error is the wrong way round.
+  expect explain(1, 5, 1) == []  // The error is the wrong way round.
 }
