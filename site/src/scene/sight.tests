@@ -5,6 +5,7 @@ import ../helpers { clock, encloses, type_keys, watch_to_the_end }
 import ../rules/castle { Castle }
 import ../rules/crossing { Crossing, largest_group }
 import ../rules/round { longest_step }
+import ../rules/schedule { Schedule }
 import ../rules/visit { Visit }
 import ../tour/pace { Pace }
 import ../tour/planner
@@ -74,9 +75,16 @@ test "at every pace, everyone who crosses is seen walking, clear of the roofs an
   expect_everyone_seen(planner.plan(day, seed))
 }
 
+// Waiting for a check changes who's standing in the crowd as a party goes by.
+test "so is everyone in a visit that has radio checks" (day: Day, seed: u32) {
+  expect_everyone_seen(Schedule.with_checks(planner.plan(day, seed)).visit)
+}
+
 // Sunday's path to Sun is the shortest, and it passes the whole crowd.
 test "so is everyone in the most crowded visits that are known" {
-  expect_everyone_seen(planner.plan(:sunday, each(1230, 1398)))
+  planned = planner.plan(:sunday, each(1230, 1398))
+  expect_everyone_seen(planned)
+  expect_everyone_seen(Schedule.with_checks(planned).visit)
 }
 
 // Turns the picture's coordinates into the window's.

@@ -1,0 +1,71 @@
+// A visit as it's watched, with the places where the driver radios in for a count.
+import ./crossing { Crossing, Time }
+import ./visit { Visit }
+
+// How long the next party waits after a check, in the visit's milliseconds. That's over half a
+// second of the player's at the fastest pace.
+const breather = 1000
+
+// `after` is how many crossings come before it.
+pub data Check { after: Size, time: Time }
+
+pub type Schedule { pub readonly visit: Visit, pub readonly checks: List<Check> }
+  claim every check in @checks {
+    0 < check.after < @visit.crossings.size and is_clear(check, @visit.crossings)
+  }
+  claim every i in 1..@checks.size {
+    @checks[i - 1].after < @checks[i].after and @checks[i - 1].time < @checks[i].time
+  }
+
+// The crossings before a check are over, and the rest don't begin for another second.
+spec fn is_clear(check: Check, crossings: [Crossing]) -> Bool {
+  every index, crossing in crossings {
+    if index < check.after {
+      crossing.ends <= check.time
+    } else {
+      check.time + 1000 <= crossing.starts
+    }
+  }
+}
+
+pub fn Schedule.without_checks(take planned: Visit) -> Schedule {
+  claim identical(result.visit, planned) and result.checks.is_empty()
+
+  Schedule { visit: planned, checks: [] }
+}
+
+// Each stretch is held back as a whole, so its parties overlap each other just as was planned.
+pub fn Schedule.with_checks(planned: Visit) -> Schedule {
+  require planned.crossings.size >= 3
+
+  spec count = planned.crossings.size
+  claim result.checks.size == 2
+  claim result.checks[0].after == count / 3 and result.checks[1].after == count * 2 / 3
+
+  // The same people walk the same ways in the same order, and take as long over it.
+  claim result.visit.castle == planned.castle and result.visit.group == planned.group
+  claim result.visit.crossings.size == count and every index, crossing in planned.crossings {
+    is_same_walk(crossing, result.visit.crossings[index])
+  }
+
+  thirds = [planned.crossings.size / 3, planned.crossings.size * 2 / 3]
+  var held = Visit(planned.castle, planned.group), checks = List<Check>(), delay = 0
+  for index, crossing in planned.crossings {
+    if thirds.has(index) {
+      checks.push(Check { after: index, time: held.finishes })
+      delay = held.finishes + breather - crossing.starts
+    }
+
+    later = Crossing { ..crossing, starts: crossing.starts + delay, ends: crossing.ends + delay }
+    if not held.send(later) { panic("waiting for a check broke a rule") }
+  }
+
+  Schedule { visit: held, checks }
+}
+
+spec fn is_same_walk(a: Crossing, b: Crossing) -> Bool {
+  a.from == b.from
+    and a.to == b.to
+    and a.party == b.party
+    and a.ends - a.starts == b.ends - b.starts
+}
