@@ -78,7 +78,7 @@ view Clipboard() {
       match game.round.phase {
         :briefing => <Briefing key={game.seed}/>
         :watching => <Watching/>
-        :asking => <Question/>
+        :checking | :asking => <Question/>
         :reviewing(said) => <Verdict said={said}/>
       }
     </div>

@@ -24,7 +24,7 @@ pub fn open_help() {
 pub fn close_help() { @is_help_open = false }
 
 pub fn hear_key(event: KeyEvent) {
-  if game.round.phase == :asking { question.hear_key(event) }
+  if game.round.wants_a_count() { question.hear_key(event) }
   order = @listener.press(event, all) else return
   match order {
     :play => if not event.repeat { game.play_or_pause() }

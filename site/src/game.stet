@@ -3,6 +3,7 @@ import router
 import storage
 import ./rules/answer { Digit }
 import ./rules/round { Round }
+import ./rules/schedule { Schedule }
 import ./rules/sheet { Sheet }
 import ./rules/slips
 import ./scene/timing
@@ -19,14 +20,18 @@ const lead_in = 400
 live saved = storage.slot("progress", Progress())
 pub live earned = @saved.value
 
-// A link can name a day and a group, and anything else in it is ignored.
+// A link can name a day and a group, and turn the checks on. Anything else in it is ignored.
 pub var day = Day.from_name(router.query("day") else "") else @earned.first_unwon() else Day.sunday
 pub var seed = (router.query("group") else "").to_int() else Random.below(seed_count)
 pub var pace = Pace.stroll
 pub var calls_out = false
-pub live outing = planner.plan(@day, @seed)
-pub var round = Round(timing.whole_visit(@outing))
-pub var sheet = Sheet(@outing.castle.towers.size)
+pub var has_checks = router.query("radio") == "on"
+live planned = planner.plan(@day, @seed)
+pub live timetable =
+  if @has_checks { Schedule.with_checks(@planned) } else { Schedule.without_checks(@planned) }
+pub live outing = @timetable.visit
+pub var round = new_round()
+pub var sheet = blank_sheet()
 pub live reading = @sheet.read(@outing.group)
 live answer = if @round.phase is :reviewing(said) { some(said) } else { none }
 pub live suspects = if @answer is some(said) { slips.explanations(@outing, said) } else { [] }
@@ -35,6 +40,12 @@ pub live suspects = if @answer is some(said) { slips.explanations(@outing, said)
 var last_shown: Int? = none
 pub live spotlit = if @last_shown is some(index) and is_at(index) { some(index) } else { none }
 
+fn new_round() -> Round {
+  Round(timing.whole_visit(@outing), checks: @timetable.checks.map(check => check.time))
+}
+
+fn blank_sheet() -> Sheet { Sheet(@outing.castle.towers.size) }
+
 fn is_at(index: Int) -> Bool {
   crossing = @outing.crossings[index]
   crossing.starts - lead_in <= @round.time <= crossing.ends
@@ -42,18 +53,25 @@ fn is_at(index: Int) -> Bool {
 
 // Gives up whatever is going on, and brings a new group to this day's castle.
 pub fn go_to(chosen: Day) {
-  // A reload would otherwise bring back the link's day and group.
-  if router.query("day") is not none or router.query("group") is not none { router.replace("?") }
+  // A reload would otherwise bring back what the link named.
+  if ["day", "group", "radio"].any(name => router.query(name) is not none) { router.replace("?") }
   @last_shown = none
   @day = chosen
   @seed = Random.below(seed_count)
-  @round = Round(timing.whole_visit(@outing))
-  @sheet = Sheet(@outing.castle.towers.size)
+  @round = new_round()
+  @sheet = blank_sheet()
 }
 
 // The pace is fixed once the tourists have set off, since the stars depend on it.
 pub fn set_pace(chosen: Pace) {
   if @round.phase == :briefing { @pace = chosen }
+}
+
+// So are the checks, since they change when the parties set off.
+pub fn set_checks(is_on: Bool) {
+  if @round.phase != :briefing { return }
+  @has_checks = is_on
+  @round = new_round()
 }
 
 pub fn set_calls_out(is_on: Bool) { @calls_out = is_on }
@@ -76,7 +94,9 @@ pub fn choose(row: Int, count: Digit) {
 
 pub fn submit() {
   :ready(said) = @reading else return
-  if @round.submit(said) and said.is_right(@outing) {
+  if @round.report(said) {
+    @sheet = blank_sheet()
+  } else if @round.submit(said) and said.is_right(@outing) {
     (today, stars) = (@day, @pace.stars)
     @saved.change(it => it.record(today, stars))
   }

@@ -1,6 +1,7 @@
 import test_tabs { BoundingBox, BrowserTab, becomes_true, css, open_tab }
 
 pub const known_group = "/?day=thursday&group=1"
+pub const known_group_with_checks = "/?day=thursday&group=1&radio=on"
 
 // Phones and tablets held either way, and a laptop whose window is short.
 pub const window_shapes: List<(Int, Int)> = [
@@ -52,6 +53,33 @@ pub fn answer_known_group(digits: Str) -> BrowserTab {
   tab = open_tab(known_group)
   watch_to_the_end(tab)
   type_keys(tab, "{digits} enter")
+  tab
+}
+
+pub fn wait_for_check(tab: BrowserTab, number: Int) {
+  expect becomes_true(90s, () => tab.is_visible("Radio check {number} of 2"))
+}
+
+pub fn watch_to_the_first_check(tab: BrowserTab) {
+  tab.set_frame_rate(5)
+  tab.click("Let them in")
+  wait_for_check(tab, 1)
+}
+
+// Gives the counts at both checks and at the end, starting from the first check.
+pub fn give_counts(tab: BrowserTab, first: Str, second: Str, last: Str) {
+  type_keys(tab, "{first} enter")
+  wait_for_check(tab, 2)
+  type_keys(tab, "{second} enter")
+  expect becomes_true(90s, () => tab.is_visible("Is everyone back aboard?"))
+  type_keys(tab, "{last} enter")
+}
+
+// The checks follow crossings 3 and 7, and the true counts are 1 0 2, then 1 1 0, then 2 0 3.
+pub fn answer_with_checks(first: Str, second: Str, last: Str) -> BrowserTab {
+  tab = open_tab(known_group_with_checks)
+  watch_to_the_first_check(tab)
+  give_counts(tab, first, second, last)
   tab
 }
 

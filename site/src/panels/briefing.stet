@@ -34,6 +34,15 @@ pub view Briefing() {
     <input
       type="checkbox"
       role="switch"
+      checked={game.has_checks}
+      on.change={game.set_checks(checked)}
+    />
+    "Radio checks"
+  </label>
+  <label>
+    <input
+      type="checkbox"
+      role="switch"
       checked={game.calls_out}
       on.change={game.set_calls_out(checked)}
     />

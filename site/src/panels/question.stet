@@ -4,23 +4,38 @@ import ../rules/place { Place }
 import ../rules/visit { tower_capacity }
 import ../scene/emblem { Emblem }
 
+// The sheet, for a radio check or for the final answer.
 pub view Question() {
   live group = game.outing.group
+  live is_check = game.round.phase == :checking
+  live whereabouts = if @is_check { "on the lawn" } else { "on the bus" }
 
-  <h2 id="question" tabindex="-1" autofocus>"Is everyone back aboard?"</h2>
-  <p>"Not yet. How many are still in each tower?"</p>
+  <h2 id="question" tabindex="-1" autofocus>
+    if @is_check {
+      "Radio check {game.round.checks_done() + 1} of {game.round.checks.size}"
+    } else {
+      "Is everyone back aboard?"
+    }
+  </h2>
+  <p>
+    if @is_check {
+      "Driver here. How many are in each tower so far?"
+    } else {
+      "Not yet. How many are still in each tower?"
+    }
+  </p>
   <form on.submit={game.submit()}>
     for row, tower in game.outing.castle.towers key row { <CountRow row={row} tower={tower}/> }
     <p class="reading" role="status" class.danger={game.reading is :too_many(_)}>
       match game.reading {
         :unfinished => "Pick or type a number for every tower."
         :too_many(total) => "That’s {total} indoors, but the group is only {@group}."
-        :ready(said) => "{said.indoors()} indoors + {said.at(:lawn)} on the bus = {@group}"
+        :ready(said) => "{said.indoors()} indoors + {said.at(:lawn)} {@whereabouts} = {@group}"
       }
     </p>
     // This is no use until the last row is filled in, so it scrolls with the rows and covers none.
-    <button id="lift" class="primary main-action" aria-disabled={game.reading is not :ready(_)}>
-      "Lift the roofs"
+    <button id="send" class="primary main-action" aria-disabled={game.reading is not :ready(_)}>
+      if @is_check { "Radio it in" } else { "Lift the roofs" }
     </button>
   </form>
 }
@@ -58,7 +73,7 @@ fn hear_key_in_row(event: KeyEvent, row: Int) {
 }
 
 // Digits fill in the towers from left to right, and Backspace goes back one. After the last, Enter
-// lifts the roofs.
+// sends the count.
 pub fn hear_key(event: KeyEvent) {
   if event.ctrl or event.alt or event.meta or event.repeat { return }
   if event.key == "Backspace" {
@@ -71,5 +86,5 @@ pub fn hear_key(event: KeyEvent) {
   event.prevent_default()
 
   // The button brings the sheet's sum into sight with it, or the reason that it's refused.
-  Window.focus(if game.reading == :unfinished { "question" } else { "lift" })
+  Window.focus(if game.reading == :unfinished { "question" } else { "send" })
 }

@@ -39,8 +39,10 @@ test "a link that names only a day doesn't bring that day back after another is 
 }
 
 test "whatever a link named, choosing a day leaves the address saying none of it" {
-  parts = [each("", "day=sunday", "day=someday"), each("", "group=5", "group=")]
+  parts = [
+    each("", "day=sunday", "day=someday"), each("", "group=5", "group="), each("", "radio=on"),
+  ]
   tab = open_tab("/?{parts.join("&")}")
   tab.click("Tuesday")
-  expect not tab.address().contains("day") and not tab.address().contains("group")
+  expect not ["day", "group", "radio"].any(name => tab.address().contains(name))
 }
