@@ -157,4 +157,5 @@ scene/sight.tests.
 
 The page uses Stet's look, icons, dialog, toasts and shortcuts. It leaves extra/data_table, because the
 replay's chart is a diagram whose columns are buttons, with arrows across its rows, and has nothing to
-sort or filter.
+sort or filter. Nor does it suit a stretch's counts, which aren't records, but two fixed rows of digits that
+have to stay one above the other.

@@ -34,6 +34,9 @@
 .stars { color: var(--gold) }
 .unearned { opacity: 0.5 }
 
+/* A number that was given and is wrong. It's ringed, so that this doesn't rest on color. */
+.mistaken { padding-inline: 0.3em; border: 1.5px solid; border-radius: 99px; color: var(--wrong) }
+
 /* A radio button that looks like a tile. */
 .choice {
   position: relative;

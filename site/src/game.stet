@@ -6,6 +6,7 @@ import ./rules/round { Round }
 import ./rules/schedule { Schedule }
 import ./rules/sheet { Sheet }
 import ./rules/slips
+import ./rules/stretch
 import ./scene/timing
 import ./tour/pace { Pace }
 import ./tour/planner
@@ -33,8 +34,11 @@ pub live outing = @timetable.visit
 pub var round = new_round()
 pub var sheet = blank_sheet()
 pub live reading = @sheet.read(@outing.group)
-live answer = if @round.phase is :reviewing(said) { some(said) } else { none }
-pub live suspects = if @answer is some(said) { slips.explanations(@outing, said) } else { [] }
+
+// There are none until the final answer is in.
+pub live stretches =
+  if @round.are_roofs_lifted() { stretch.stretches(@timetable, @round.counts_given()) } else { [] }
+pub live suspects = @stretches.flat_map(part => slips.explain(@outing, part).slips())
 
 // The crossing that was last asked for. It's in the spotlight while the replay is at it.
 var last_shown: Int? = none

@@ -22,11 +22,15 @@ pub view Diagnosis() {
         }
       </h3>
       <p>"With that slip and no other, you’d get exactly your numbers."</p>
-      <ul>
-        for slip in game.suspects key slip.index { <li><Suspect slip={slip}/></li> }
-      </ul>
+      <Suspects found={game.suspects}/>
     }
   </section>
+}
+
+pub view Suspects(found: List<Slip>) {
+  <ul>
+    for slip in found key slip.index { <li><Suspect slip={slip}/></li> }
+  </ul>
 }
 
 view Suspect(slip: Slip) {

@@ -8,6 +8,7 @@ import ../tour/week { Day }
 import ./diagnosis { Diagnosis }
 import ./sharing { ShareButton }
 import ./stars { StarRow }
+import ./stretches { Stretches }
 
 // The heading takes the focus, so that a second press of Enter doesn't skip past the result.
 pub view Verdict(said: Answer) {
@@ -28,7 +29,8 @@ pub view Verdict(said: Answer) {
       <Mark tower={tower} really={@outing.remaining(tower)} said={said.at(tower)}/>
     }
   </ul>
-  if @is_perfect { <Reward/> } else { <Diagnosis/> }
+  if @is_perfect { <Reward/> }
+  if game.has_checks { <Stretches/> } else if not @is_perfect { <Diagnosis/> }
   <Onward is_perfect={@is_perfect}/>
   <ShareButton/>
 }

@@ -23,6 +23,8 @@ pub fn Answer.of(group: GroupSize, counts: [Digit; 4]) -> Answer? {
   Answer { group, counts }
 }
 
+pub fn Answer.empty_towers(group: GroupSize) -> Answer { Answer { group, counts: [0; 4] } }
+
 pub fn Answer.indoors(self) -> Int { @counts[0] + @counts[1] + @counts[2] + @counts[3] }
 
 pub fn Answer.at(self, place: Place) -> Int {

@@ -1,7 +1,7 @@
-// Looks for the one slip of attention that would explain a wrong answer.
-import ./answer { Answer }
-import ./crossing { Crossing, tally }
+// Looks for the one slip of attention that would explain a wrong count.
+import ./crossing { Crossing }
 import ./place { Place }
+import ./stretch { Stretch }
 import ./visit { Visit }
 
 // The last two are a party of two or more that was taken for one fewer, or one more, than it was.
@@ -10,30 +10,47 @@ pub type SlipKind = missed | reversed | one_fewer | one_more
 // `index` is the crossing's position in the visit.
 pub data Slip { index: Int, kind: SlipKind }
 
-// Every slip that would account for the whole of the error, in the order of their crossings.
-// Crossings that look alike give the same error, so there may be several.
-pub fn explanations(visit: Visit, answer: Answer) -> List<Slip> {
-  claim every slip in result { leads_to(visit, slip, answer) }
-  claim every index in 0..visit.crossings.size {
-    every kind: SlipKind {
-      if leads_to(visit, Slip { index, kind }, answer) { result.has(Slip { index, kind }) }
+// A count is `carried` if it's wrong only because the previous one was.
+pub type Finding = right | carried | slipped(List<Slip>) | unexplained
+
+pub fn Finding.slips(self) -> List<Slip> {
+  if self is :slipped(found) { found } else { [] }
+}
+
+pub fn explain(visit: Visit, part: Stretch) -> Finding {
+  require part.end <= visit.crossings.size
+
+  // Nobody who was right is told that they slipped, whatever they said before.
+  claim (result == :right) == part.is_right(visit)
+  claim (result == :carried) == (not part.is_right(visit) and is_counted_correctly(visit, part))
+
+  // Otherwise, a slip is offered exactly when it alone leads from the one count to the other.
+  claim every slip in result.slips() { leads_to(visit, part, slip) }
+  claim if not part.is_right(visit) {
+    every index in part.first..part.end {
+      every kind: SlipKind {
+        if leads_to(visit, part, Slip { index, kind }) { result.slips().has(Slip { index, kind }) }
+      }
     }
   }
 
   // No crossing is offered twice, so the page can say how many there are.
-  claim every i in 1..result.size { result[i - 1].index < result[i].index }
+  claim if result is :slipped(found) {
+    not found.is_empty() and every i in 1..found.size { found[i - 1].index < found[i].index }
+  }
 
-  // Nobody who was right is told that they slipped.
-  claim if answer.is_right(visit) { result.is_empty() }
+  if part.is_right(visit) { return :right }
+  if Place.all.all(place => part.new_error(visit, place) == 0) { return :carried }
 
+  // Crossings that look alike give the same error, so there may be several.
   var found = List<Slip>()
-  for index in 0..visit.crossings.size {
+  for index in part.first..part.end {
     for kind in SlipKind.all {
-      if accounts_for(visit, Slip { index, kind }, answer) { found.push(Slip { index, kind }) }
+      if accounts_for(visit, part, Slip { index, kind }) { found.push(Slip { index, kind }) }
     }
   }
 
-  found
+  if found.is_empty() { :unexplained } else { :slipped(found) }
 }
 
 // How many tourists someone who made this slip believes went the crossing's way.
@@ -47,29 +64,44 @@ pub fn SlipKind.heads_counted(self, crossing: Crossing) -> Int {
 }
 
 // A slip leaves the crossing's two ends wrong by the same number, and every other place right.
-fn accounts_for(visit: Visit, slip: Slip, answer: Answer) -> Bool {
-  require 0 <= slip.index < visit.crossings.size
-  claim result == leads_to(visit, slip, answer)
+fn accounts_for(visit: Visit, part: Stretch, slip: Slip) -> Bool {
+  require part.first <= slip.index < part.end <= visit.crossings.size
+  claim result == leads_to(visit, part, slip)
 
   crossing = visit.crossings[slip.index]
   if slip.kind is :one_fewer | :one_more and crossing.party.size < 2 { return false }
   extra = slip.kind.heads_counted(crossing) - crossing.party.size
   Place.all.all(place => {
     error = if place == crossing.to { extra } else if place == crossing.from { -extra } else { 0 }
-    answer.at(place) == visit.remaining(place) + error
+    part.new_error(visit, place) == error
   })
 }
 
-// Whether someone who made this slip and no other would give this answer, for every place.
-spec fn leads_to(visit: Visit, slip: Slip, answer: Answer) -> Bool {
-  0 <= slip.index < visit.crossings.size
+spec fn is_counted_correctly(visit: Visit, part: Stretch) -> Bool {
+  require part.end <= visit.crossings.size
+
+  every place: Place {
+    part.previous.at(place) + change(visit.crossings[part.first..part.end], place)
+      == part.closing.at(place)
+  }
+}
+
+// Whether someone who counted on from their previous count, with this slip and no other, would
+// reach their closing count for every place.
+spec fn leads_to(visit: Visit, part: Stretch, slip: Slip) -> Bool {
+  part.first <= slip.index < part.end <= visit.crossings.size
     and (slip.kind is :missed | :reversed or visit.crossings[slip.index].party.size >= 2)
     and every place: Place {
-      tally(visit.group, visit.crossings[..slip.index], place)
+      part.previous.at(place)
+          + change(visit.crossings[part.first..slip.index], place)
           + as_noticed(visit.crossings[slip.index], slip.kind, place)
-          + visit.crossings[slip.index + 1..].sum(later => later.change(place))
-        == answer.at(place)
+          + change(visit.crossings[slip.index + 1..part.end], place)
+        == part.closing.at(place)
     }
+}
+
+spec fn change(crossings: [Crossing], place: Place) -> Int {
+  crossings.sum(crossing => crossing.change(place))
 }
 
 // What someone who slipped at this crossing believes it did to a place's count.

@@ -1,5 +1,8 @@
-import ./answer { Digit }
+import ../tour/planner
+import ../tour/week { Day }
+import ./answer { Answer, Digit }
 import ./castle { Castle, Route }
+import ./schedule { Schedule }
 
 // This leaves 3 on the lawn, 3 in Rose, 3 in Sun and 1 in Fern.
 fn sample() -> Visit {
@@ -26,37 +29,102 @@ fn sample() -> Visit {
   day_out
 }
 
-fn explain(rose: Digit, sun: Digit, fern: Digit) -> List<(Int, SlipKind)> {
+fn slips_for(rose: Digit, sun: Digit, fern: Digit) -> List<(Int, SlipKind)> {
   said = Answer.of(10, [rose, sun, fern, 0]) else panic("that's more than the group")
-  explanations(sample(), said).map(slip => (slip.index, slip.kind))
+  whole = stretch.stretches(Schedule.without_checks(sample()), [said])[0]
+  explain(sample(), whole).slips().map(slip => (slip.index, slip.kind))
 }
 
-test "a right answer needs no explanation" { expect explain(3, 3, 1) == [] }
+test "a right answer needs no explanation" { expect slips_for(3, 3, 1) == [] }
 
 test "a missed crossing is found, at a bridge or at a door" {
-  expect explain(3, 4, 0) == [(3, :missed)]
-  expect explain(4, 3, 1) == [(0, :one_more), (5, :missed)]
+  expect slips_for(3, 4, 0) == [(3, :missed)]
+  expect slips_for(4, 3, 1) == [(0, :one_more), (5, :missed)]
 }
 
-test "a crossing that was counted backward is found" { expect explain(5, 3, 1) == [(5, :reversed)] }
+test "a crossing that was counted backward is found" {
+  expect slips_for(5, 3, 1) == [(5, :reversed)]
+}
 
 test "a party that was taken for one more or one fewer is found" {
-  expect explain(2, 3, 1) == [(0, :one_fewer)]
-  expect explain(2, 4, 1) == [(2, :one_more)]
+  expect slips_for(2, 3, 1) == [(0, :one_fewer)]
+  expect slips_for(2, 4, 1) == [(2, :one_more)]
 }
 
 test "a lone tourist isn't taken for a pair, or a party for two fewer than it was" {
-  expect explain(3, 2, 2) == []
-  expect explain(1, 3, 1) == []
+  expect slips_for(3, 2, 2) == []
+  expect slips_for(1, 3, 1) == []
 }
 
 test "all the slips that give the same error are offered" {
-  expect explain(4, 2, 1) == [(1, :missed), (2, :one_fewer), (4, :missed)]
-  expect explain(5, 1, 1) == [(1, :reversed), (2, :missed), (4, :reversed)]
+  expect slips_for(4, 2, 1) == [(1, :missed), (2, :one_fewer), (4, :missed)]
+  expect slips_for(5, 1, 1) == [(1, :reversed), (2, :missed), (4, :reversed)]
 }
 
 test "a crossing that explains only part of the error isn't offered" {
-  expect explain(4, 4, 0) == []  // Two were missed.
-  expect explain(4, 2, 2) == []  // One was missed, and Fern is wrong as well.
-  expect explain(1, 5, 1) == []  // The error is the wrong way round.
+  expect slips_for(4, 4, 0) == []  // Two were missed.
+  expect slips_for(4, 2, 2) == []  // One was missed, and Fern is wrong as well.
+  expect slips_for(1, 5, 1) == []  // The error is the wrong way round.
+}
+
+// Counts a stretch in one's head, from the previous count. The lawn comes first, and then the
+// towers.
+fn count_on(visit: Visit, part: Stretch, slip: Slip?) -> List<Int> {
+  var heads = Place.all.map(place => part.previous.at(place))
+  for index in part.first..part.end {
+    real = visit.crossings[index]
+    var from = real.from, to = real.to, party: Int = real.party.size
+    if slip is some(made) and made.index == index {
+      match made.kind {
+        :missed => continue
+        :reversed => (from, to) = (real.to, real.from)
+        :one_fewer => if party > 1 { party -= 1 }
+        :one_more => if party > 1 { party += 1 }
+      }
+    }
+
+    heads[Int(from)] -= party
+    heads[Int(to)] += party
+  }
+
+  heads
+}
+
+fn as_answer(visit: Visit, heads: [Int]) -> Answer? {
+  digits = heads[1..].filter_map(count => Digit.of(count))
+  [rose, sun, fern, moon] = digits else return none
+  Answer.of(visit.group, [rose, sun, fern, moon])
+}
+
+test "a player who makes one slip in any stretch is offered it there, and blamed nowhere else" (
+  day: Day,
+  seed: u32,
+  position: u8,
+  kind: SlipKind,
+) {
+  timetable = Schedule.with_checks(planner.plan(day, seed))
+  outing = timetable.visit
+  slip = Slip { index: Int(position) % outing.crossings.size, kind }
+  if kind is :one_fewer | :one_more and outing.crossings[slip.index].party.size == 1 { return }
+
+  // A player whose count goes below zero can't give it.
+  empty = Answer.empty_towers(outing.group)
+  var counts = List<Answer>()
+  for end in [day.crossings / 3, day.crossings * 2 / 3, day.crossings] {
+    so_far = Stretch { first: 0, end, previous: empty, closing: empty }
+    counts.push(as_answer(outing, count_on(outing, so_far, slip)) else return)
+  }
+
+  for part in stretch.stretches(timetable, counts) {
+    finding = explain(outing, part)
+    if slip.index >= part.end {
+      expect finding == :right
+    } else if slip.index < part.first {
+      expect finding == :carried
+    } else {
+      closing = Place.all.map(place => part.closing.at(place))
+      expect finding.slips().has(slip)
+      expect finding.slips().all(other => count_on(outing, part, other) == closing)
+    }
+  }
 }

@@ -1,0 +1,71 @@
+// After a go with radio checks, explains each stretch by itself.
+import icons { Icon }
+import ../game
+import ../rules/slips
+import ../rules/stretch { Stretch }
+import ./diagnosis { Suspects }
+
+pub view Stretches() {
+  for index, part in game.stretches key index { <Account number={index + 1} part={part}/> }
+}
+
+view Account(number: Int, part: Stretch) {
+  live finding = slips.explain(game.outing, part)
+  live is_last = number == game.stretches.size
+  live start = if number == 1 { "empty towers" } else { "your count at check {number - 1}" }
+
+  <section id="stretch-{number}">
+    <h3>"Stretch {number} " <small>"crossings {part.first + 1} to {part.end}"</small></h3>
+    <Comparison part={part} occasion={if @is_last { "At the bus" } else { "Check {number}" }}/>
+    <p class="finding">
+      match @finding {
+        :right => <strong class="right"><Icon name={icons.check}/> "Right."</strong>
+        :carried => {
+          <strong>"Carried."</strong>
+          " Counting this stretch correctly from {@start} gives your numbers, so there’s no new slip."
+        }
+        :slipped(found) => {
+          <strong>
+            if found.size == 1 {
+              "One slip would explain this stretch."
+            } else {
+              "Any one of these {found.size} would explain this stretch."
+            }
+          </strong>
+          " It alone takes {@start} to exactly what you said here."
+        }
+        :unexplained => <strong>"No single slip explains this stretch."</strong>
+      }
+    </p>
+    if @finding is :slipped(found) { <Suspects found={found}/> }
+  </section>
+}
+
+// The closing count, as it was given and as it really was.
+view Comparison(part: Stretch, occasion: Str) {
+  live towers = game.outing.castle.towers
+
+  <table>
+    <thead>
+      <tr>
+        <th scope="col">{occasion}</th>
+        for tower in @towers {
+          <th scope="col" class="place-{tower.name}">{tower.title}</th>
+        }
+      </tr>
+    </thead>
+    <tbody>
+      <tr class="given">
+        <th scope="row">"You said"</th>
+        for tower in @towers {
+          said = part.closing.at(tower)
+          <td><span class.mistaken={said != part.really(game.outing, tower)}>"{said}"</span></td>
+        }
+      </tr>
+      <tr class="really">
+        <th scope="row">"Really"</th>
+        for tower in @towers { <td>"{part.really(game.outing, tower)}"</td> }
+      </tr>
+    </tbody>
+  </table>
+}

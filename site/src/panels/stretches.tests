@@ -1,0 +1,94 @@
+import test_tabs { BrowserTab, css, open_blank_tab, wait }
+import ../helpers { answer_known_group, answer_with_checks, give_counts, watch_to_the_first_check }
+
+with test_tabs
+
+// The true counts are 1 0 2, then 1 1 0, then 2 0 3, and helpers.tests lists the crossings.
+
+// For each stretch, the slips that it offers, or else what it says in their place.
+fn findings(tab: BrowserTab) -> List<Text> {
+  [1, 2, 3].map(number => {
+    slips = tab.texts(css("#stretch-{number} .suspect strong"))
+    headline = tab.texts(css("#stretch-{number} .finding strong"))
+    (if slips.is_empty() { headline } else { slips }).join(" ")
+  })
+}
+
+fn row(tab: BrowserTab, kind: Str) -> List<Text> {
+  [1, 2, 3].map(number => tab.texts(css("#stretch-{number} .{kind} td")).join(" "))
+}
+
+fn stars(tab: BrowserTab) -> Text { tab.texts(css("nav [aria-current=true] .stars")).join("") }
+
+test "three true counts make three right stretches, and earn the stars" {
+  tab = answer_with_checks("1 0 2", "1 1 0", "2 0 3")
+  expect findings(tab) == ["Right.", "Right.", "Right."] and stars(tab) == "★☆☆"
+  expect tab.texts(css("h3"))
+    == ["Stretch 1 crossings 1 to 3", "Stretch 2 crossings 4 to 7", "Stretch 3 crossings 8 to 11"]
+
+  expect tab.count(css(".mistaken, .suspected")) == 0
+}
+
+test "only slips within the stretch are offered, as explaining that stretch" {
+  tab = answer_with_checks("1 0 2", "1 1 0", "1 0 3")
+  expect findings(tab)
+    == ["Right.", "Right.", "Did you count crossing 8 as 1 tourist? Did you miss crossing 9?"]
+  expect tab.texts(css("#stretch-3 .finding")) == [
+    "Any one of these 2 would explain this stretch. It alone takes your count at check 2 to exactly what you said here.",
+  ]
+
+  expect tab.count(css(".suspect")) == 2 and tab.texts(css(".suspected .ordinal")) == ["8", "9"]
+}
+
+test "two slips in one go are both found, and the stretch between them is carried" {
+  tab = answer_with_checks("0 0 2", "0 1 0", "2 0 2")
+  expect findings(tab) == [
+    "Did you count crossing 1 as 1 tourist? Did you miss crossing 2?",
+    "Carried.",
+    "Did you count crossing 11 as 1 tourist?",
+  ]
+
+  expect stars(tab) == "☆☆☆"
+  expect row(tab, "given") == ["0 0 2", "0 1 0", "2 0 2"]
+  expect row(tab, "really") == ["1 0 2", "1 1 0", "2 0 3"]
+  expect tab.texts(css(".given .mistaken")) == ["0", "0", "2"]
+}
+
+test "a slip in the middle stretch is carried to the end, and plays when it's pressed" {
+  tab = answer_with_checks("1 0 2", "3 1 0", "4 0 3")
+  expect findings(tab) == ["Right.", "Did you count crossing 4 backward?", "Carried."]
+  tab.click(css(".suspect"))
+  wait(10s)
+  expect tab.is_visible("Crossing 4: 1 tourist out of Rose") and tab.value("Time") == "16079"
+}
+
+test "a true count is right whatever came before" {
+  tab = answer_with_checks("1 0 2", "2 0 0", "2 0 3")
+  expect findings(tab) == ["Right.", "Did you miss crossing 6?", "Right."] and stars(tab) == "★☆☆"
+}
+
+test "a stretch that no single slip explains says so" {
+  expect findings(answer_with_checks("2 0 2", "2 1 0", "1 1 1")) == [
+    "Did you count crossing 1 as 3 tourists?",
+    "Carried.",
+    "No single slip explains this stretch.",
+  ]
+}
+
+test "a go without checks has no stretches" {
+  expect answer_known_group("1 0 3").count(css("#stretch-1")) == 0
+}
+
+test "Sunday can be won at Dash with checks, on a phone on its side" {
+  set_time_limit(120s)
+  tab = open_blank_tab()
+  tab.resize(640, 360)
+  tab.visit("/?day=sunday&group=77&radio=on")
+  tab.click("Dash")
+  watch_to_the_first_check(tab)
+  give_counts(tab, "1 0 4 2", "3 5 0 0", "2 0 0 5")
+  expect findings(tab) == ["Right.", "Right.", "Right."] and stars(tab) == "★★★"
+  expect tab.texts(css("h3 small"))
+    == ["crossings 1 to 6", "crossings 7 to 12", "crossings 13 to 18"]
+  expect not tab.overflows_horizontally(css(".paper"))
+}
