@@ -38,3 +38,9 @@ span { display: flex; align-items: center; height: var(--lane) }
 .to-come .cell, .to-come .arrow { opacity: 0.45 }
 .suspected .ordinal { border-radius: 5px 5px 0 0; font-weight: 800; color: #3a2b33; background: #ffd21f }
 .suspected .ordinal::after { content: "?" }
+
+.check { flex: none; margin-inline: 2px; padding-inline: 4px; border-inline: 2px dashed var(--primary-text) }
+.check span { justify-content: center }
+.check .ordinal { font-weight: 700; color: var(--primary-text) }
+.caption { font-size: 0.72rem; color: var(--muted-foreground) }
+.given b { line-height: 1.2 }

@@ -1,8 +1,9 @@
 // The whole visit at a glance. Each place has a lane, and each crossing is an arrow between two
-// lanes, beside the counts that it leaves.
+// lanes, beside the counts that it leaves. A radio check has a column of what was said.
 import ../game
 import ../rules/crossing { Crossing, tally }
 import ../rules/place { Place }
+import ../rules/stretch { Stretch }
 import ../scene/emblem { Emblem }
 import ../words
 
@@ -20,6 +21,9 @@ pub view Chart() {
     </div>
     for index, crossing in game.outing.crossings key index {
       <Column index={index} crossing={crossing}/>
+      if game.timetable.checks.find_where(check => check.after == index + 1) is some(check) {
+        <CheckColumn number={check + 1} part={game.stretches[check]}/>
+      }
     }
   </div>
 }
@@ -47,6 +51,29 @@ view Column(index: Int, crossing: Crossing) {
     }
     <Arrow from={crossing.from} to={crossing.to} heads={crossing.party.size}/>
   </button>
+}
+
+view CheckColumn(number: Int, part: Stretch) {
+  live counts = game.outing.castle.towers.map(tower => (tower, part.closing.at(tower)))
+  live spoken_counts = @counts.map(((tower, said)) => {
+    "{tower.title} {said}{if is_wrong(tower) { " (wrong)" } else { "" }}"
+  })
+
+  fn is_wrong(tower: Place) -> Bool { part.closing.at(tower) != part.really(game.outing, tower) }
+
+  <div
+    class="check"
+    id="check-{number}"
+    role="img"
+    aria-label="Check {number}: you said {@spoken_counts.join(", ")}"
+  >
+    <span class="ordinal">"Check {number}"</span>
+    // Nobody is asked for the lawn's count, so its lane has room for a caption.
+    <span class="caption">"you said"</span>
+    for (tower, said) in @counts key tower {
+      <span class="given place-{tower.name}"><b class.mistaken={is_wrong(tower)}>"{said}"</b></span>
+    }
+  </div>
 }
 
 // A larger party has a thicker arrow.

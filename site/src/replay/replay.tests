@@ -1,5 +1,7 @@
 import test_tabs { BrowserTab, css, open_tab, wait }
-import ../helpers { answer_known_group, known_group, type_keys, watch_to_the_end }
+import ../helpers {
+  answer_known_group, answer_with_checks, known_group, type_keys, watch_to_the_end,
+}
 import ../tour/planner
 
 with test_tabs
@@ -25,6 +27,34 @@ test "the chart has every crossing, with the counts that it leaves" {
   // The middles of the lanes are at 11, 33, 55 and 77, and an arrow's shaft stops 7 short.
   expect tab.attribute(css("#crossing-3 .shaft"), "d") == "M 8 33 V 70"
   expect tab.attribute(css("#crossing-4 .shaft"), "d") == "M 8 33 V 18"
+}
+
+test "the chart shows where each check fell and what was said, with wrong numbers marked" {
+  tab = answer_with_checks("1 0 2", "3 1 0", "4 0 3")
+  expect tab.texts(css(".chart > :not(.names) .ordinal")).join(", ")
+    == "1, 2, 3, Check 1, 4, 5, 6, 7, Check 2, 8, 9, 10, 11"
+  expect tab.texts(css("#check-1 .given")) == ["1", "0", "2"]
+  expect tab.texts(css("#check-2 .given")) == ["3", "1", "0"]
+  expect tab.texts(css("#check-2 .place-rose .mistaken")) == ["3"]
+  expect tab.count(css(".chart .mistaken")) == 1
+  expect tab.name_of(css("#check-2")) == "Check 2: you said Rose 3 (wrong), Sun 1, Fern 0"
+
+  tab.click("Another group")
+  expect tab.count(css(".check")) == 0 and answer_known_group("4 0 3").count(css(".check")) == 0
+}
+
+test "the replay has the visit as it was watched, and doesn't stop at the checks" {
+  tab = answer_with_checks("1 0 2", "1 1 0", "2 0 3")
+  end = tab.value("Time")
+  tab.type("Time", "12355")
+  expect counts(tab) == "1 0 2: 3 indoors + 6 outdoors = 9" and tab.is_visible("Nobody is crossing")
+  tab.type("Time", "12356")
+  expect tab.texts(css(".under-way .ordinal")) == ["4"]
+
+  tab.type("Time", "0")
+  tab.click("Play")
+  wait(44s)
+  expect tab.value("Time") == end and tab.is_visible("All accounted for!")
 }
 
 test "winding the replay shows the counts at that time, with walkers outdoors" {
