@@ -78,6 +78,11 @@ pub fn set_checks(is_on: Bool) {
   @round = new_round()
 }
 
+pub fn go_again_with_checks() {
+  go_to(@day)
+  set_checks(true)
+}
+
 pub fn set_calls_out(is_on: Bool) { @calls_out = is_on }
 
 pub fn pause() { @round.pause() }

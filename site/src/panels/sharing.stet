@@ -14,7 +14,8 @@ action copy_link() {
   skip if running
 
   page_address = "{window.location.origin}{window.location.pathname}"
-  link = "{page_address}?day={game.day.name}&group={game.seed}"
+  radio = if game.has_checks { "&radio=on" } else { "" }
+  link = "{page_address}?day={game.day.name}&group={game.seed}{radio}"
   if await Clipboard.write(link) {
     toasts.show("Link copied. Your friend will see the very same crossings.", kind: :success)
   } else {

@@ -1,5 +1,5 @@
 import test_tabs { css, open_tab }
-import ../helpers { answer_known_group, type_keys, watch_to_the_end }
+import ../helpers { answer_known_group, answer_with_checks, type_keys, watch_to_the_end }
 
 with test_tabs
 
@@ -19,6 +19,19 @@ test "a copied link brings a friend the same group" {
   watch_to_the_end(friend)
   type_keys(friend, "0 0 0 enter")
   expect friend.texts(css(".marks li")) == tab.texts(css(".marks li"))
+}
+
+test "a copied link has radio=on exactly when the go had checks" {
+  with_checks = answer_with_checks("1 0 2", "1 1 0", "2 0 3")
+  with_checks.click("Dare a friend with this group")
+  expect with_checks.copied()?.ends_with("/?day=thursday&group=1&radio=on") == true
+
+  without = open_tab(helpers.known_group_with_checks)
+  without.click("Radio checks")
+  watch_to_the_end(without)
+  type_keys(without, "2 0 3 enter")
+  without.click("Dare a friend with this group")
+  expect without.copied()?.ends_with("/?day=thursday&group=1") == true
 }
 
 test "a damaged link still gives a game" {

@@ -30,7 +30,12 @@ pub view Verdict(said: Answer) {
     }
   </ul>
   if @is_perfect { <Reward/> }
-  if game.has_checks { <Stretches/> } else if not @is_perfect { <Diagnosis/> }
+  if game.has_checks {
+    <Stretches/>
+  } else if not @is_perfect {
+    <Diagnosis/>
+    <button on.click={game.go_again_with_checks()}>"Another group, with radio checks"</button>
+  }
   <Onward is_perfect={@is_perfect}/>
   <ShareButton/>
 }

@@ -1,5 +1,7 @@
 import test_tabs { BrowserTab, css, open_tab, wait }
-import ../helpers { answer_known_group, type_keys, watch_to_the_end }
+import ../helpers {
+  answer_known_group, answer_with_checks, type_keys, watch_to_the_end, watch_to_the_first_check,
+}
 import ../tour/week { Day }
 
 with test_tabs
@@ -82,6 +84,18 @@ test "the next go at a day isn't the visit whose answer has just been shown" {
   watch_to_the_end(tab)
   type_keys(tab, "2 0 3 enter")
   expect tab.count(css(".column")) == seen.size and tab.texts(css(".column")) != seen
+}
+
+test "only a wrong answer without checks offers another group with them" {
+  offer = "Another group, with radio checks"
+  expect not answer_known_group("2 0 3").is_visible(offer)
+  expect not answer_with_checks("1 0 2", "1 1 0", "3 0 2").is_visible(offer)
+
+  tab = answer_known_group("3 0 2")
+  tab.click(offer)
+  expect tab.is_visible("Thursday · Roundabout Hall") and tab.is_checked("Radio checks")
+  expect not tab.address().contains("group")
+  watch_to_the_first_check(tab)
 }
 
 test "a double click doesn't carry on into the next panel" {
