@@ -66,4 +66,7 @@ html { scroll-padding-top: calc(min(72vw, 48dvh) + 48px) }
 @media (min-width: 640px) and (orientation: landscape) {
   html { scroll-padding-top: 0 }
   .paper .actions { position: sticky; bottom: -16px }
+
+  /* Whatever comes before them is scrolled clear of them when it takes the focus. */
+  .paper > :has(~ .actions), .paper > :has(~ .actions) button { scroll-margin-bottom: 62px }
 }

@@ -2,7 +2,8 @@
 // page scrolls.
 import test_tabs { BoundingBox, BrowserTab, css, open_tab }
 import ./helpers {
-  at_sundays_question, encloses, type_keys, watch_to_the_end, window_box, window_shapes,
+  answer_with_checks, at_sundays_question, encloses, type_keys, watch_to_the_end, window_box,
+  window_shapes,
 }
 
 with test_tabs
@@ -60,6 +61,13 @@ test "on every screen, whatever Tab reaches is in sight" {
   tab.focus("0 in Rose")
   type_keys(tab, "4 0 5 2 enter")
   tab_to_and_fro(tab, css(".suspect"), css("#crossing-18"))
+}
+
+test "so is every slip of a verdict that has three stretches" {
+  set_time_limit(5m)
+  tab = answer_with_checks("0 0 2", "1 0 0", "2 0 2")
+  expect [1, 2, 3].all(number => tab.count(css("#stretch-{number} .suspect")) > 0)
+  tab_to_and_fro(tab, css("#stretch-1 li:first-child .suspect"), "Dare a friend with this group")
 }
 
 fn tab_to_and_fro(tab: BrowserTab, first: Str, last: Str) {

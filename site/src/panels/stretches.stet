@@ -22,7 +22,7 @@ view Account(number: Int, part: Stretch) {
         :right => <strong class="right"><Icon name={icons.check}/> "Right."</strong>
         :carried => {
           <strong>"Carried."</strong>
-          " Counting this stretch correctly from {@start} gives your numbers, so there’s no new slip."
+          " Counting this stretch correctly from {@start} gives what you said, so there’s no new slip."
         }
         :slipped(found) => {
           <strong>
@@ -32,7 +32,7 @@ view Account(number: Int, part: Stretch) {
               "Any one of these {found.size} would explain this stretch."
             }
           </strong>
-          " It alone takes {@start} to exactly what you said here."
+          " Counting on from {@start}, with that slip alone, gives what you said."
         }
         :unexplained => <strong>"No single slip explains this stretch."</strong>
       }

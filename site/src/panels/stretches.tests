@@ -34,7 +34,7 @@ test "only slips within the stretch are offered, as explaining that stretch" {
   expect findings(tab)
     == ["Right.", "Right.", "Did you count crossing 8 as 1 tourist? Did you miss crossing 9?"]
   expect tab.texts(css("#stretch-3 .finding")) == [
-    "Any one of these 2 would explain this stretch. It alone takes your count at check 2 to exactly what you said here.",
+    "Any one of these 2 would explain this stretch. Counting on from your count at check 2, with that slip alone, gives what you said.",
   ]
 
   expect tab.count(css(".suspect")) == 2 and tab.texts(css(".suspected .ordinal")) == ["8", "9"]
