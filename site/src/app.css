@@ -130,3 +130,12 @@ main { display: flex; flex-direction: column; gap: 12px; padding-bottom: 12px }
   main:has(:global(.chart)) { grid-template-rows: auto auto }
   main:has(:global(.chart)) .clipboard { contain: none }
 }
+
+/* While the tourists walk, such a phone gives the castle all the width that it can. */
+@media (min-width: 640px) and (max-width: 899px) and (orientation: landscape) and (max-height: 560px) {
+  .watching { grid-template-columns: minmax(0, 1fr) 152px; column-gap: 8px; padding-inline: 8px }
+  .watching .clipboard { padding: 10px 4px 4px; border-radius: 10px }
+  .watching .clipboard::before { inset-inline: calc(50% - 28px); height: 18px }
+  .watching .paper { gap: 8px; padding: 8px 6px 6px }
+  .watching .dateline { display: none }
+}

@@ -31,7 +31,7 @@ view Page() {
         <Icon name={icons.circle_question_mark}/>
       </button>
     </header>
-    <main>
+    <main class.watching={game.round.phase == :watching}>
       <Stage/>
       <Clipboard/>
       if game.round.are_roofs_lifted() { <Replay/> }

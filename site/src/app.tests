@@ -1,6 +1,7 @@
 import test_tabs { BrowserTab, becomes_true, css, open_blank_tab, open_tab, wait }
 import ./helpers {
-  answer_known_group, at_sundays_question, clock, encloses, type_keys, window_box, window_shapes,
+  answer_known_group, at_sundays_question, clock, encloses, type_keys, wait_for_check, window_box,
+  window_shapes,
 }
 import ./tour/week { Day }
 
@@ -74,6 +75,40 @@ test "every screen fits a phone, with the whole castle in view" {
   type_keys(tab, "1 1 1 1 enter")
   wait(2s)
   expect_to_fit(tab, width, height)
+}
+
+// Before the clipboard narrowed, Sunday's roofs spanned 275.2 pixels here.
+test "on a phone on its side, the castle is half as wide again while the tourists walk" {
+  set_time_limit(120s)
+  tab = open_blank_tab()
+  tab.resize(640, 360)
+  tab.visit("/?day=sunday&group=77&radio=on")
+  tab.set_frame_rate(5)
+  tab.click("Spell out each crossing in words")
+  tab.click("Let them in")
+  expect_room_to_watch(tab)
+  for check in 1..=2 {
+    wait_for_check(tab, check)
+    expect_to_fit(tab, 640, 360)
+    for tower in ["Rose", "Sun", "Fern", "Moon"] { tab.click("1 in {tower}") }
+    tab.click("Radio it in")
+    expect_room_to_watch(tab)
+  }
+
+  expect becomes_true(30s, () => tab.count(css(".call-outs p")) == 3)
+  expect_room_to_watch(tab)
+}
+
+fn expect_room_to_watch(tab: BrowserTab) {
+  expect_to_fit(tab, 640, 360)
+  roofs = tab.bounding_boxes(css(".roof"))
+  expect roofs[3].x + roofs[3].width - roofs[0].x >= 1.5 * 275.2
+
+  paper = tab.bounding_box(css(".paper"))
+  expect encloses(window_box(640, 360), paper)
+  for part in tab.bounding_boxes(css(".paper button, .call-outs, .call-outs p")) {
+    expect encloses(paper, part)
+  }
 }
 
 test "each day's whole castle is in view, in a window of any shape" {

@@ -12,3 +12,13 @@
 }
 
 progress { height: 10px }
+
+/* On a phone on its side, the clipboard is narrow. See app.css. */
+@media (min-width: 640px) and (max-width: 899px) and (orientation: landscape) and (max-height: 560px) {
+  /* The heading takes two lines when it's paused, and the button mustn't move. */
+  :global(.paper) h2 { display: grid; place-items: center; height: 2.3em; font-size: 1rem; text-align: center }
+  label { order: 1; gap: 2px; font-size: 0.75rem }
+  .tip { display: none }
+  .call-outs:not(.sr-only) { gap: 3px; grid-template-rows: repeat(3, 2.8em); font-size: 0.82rem }
+  .call-outs p { display: grid; align-items: center; padding: 0 5px; line-height: 1.2; white-space: normal }
+}

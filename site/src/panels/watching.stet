@@ -17,7 +17,7 @@ pub view Watching() {
     <progress max={game.round.length} value={game.round.time}></progress>
   </label>
   <CallOuts/>
-  <p class="muted">
+  <p class="muted tip">
     "Try saying the counts to yourself from left to right, like a phone number, and change it after each crossing."
   </p>
 }
