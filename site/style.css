@@ -70,3 +70,10 @@ html { scroll-padding-top: calc(min(72vw, 48dvh) + 48px) }
   /* Whatever comes before them is scrolled clear of them when it takes the focus. */
   .paper > :has(~ .actions), .paper > :has(~ .actions) button { scroll-margin-bottom: 62px }
 }
+
+/* On a phone on its side, a notice in its usual corner would cover the clipboard's button. So it goes
+   over the title, and gets out of the way of the walkers. */
+@media (orientation: landscape) and (max-height: 560px) {
+  .toasts { --toasts-inset: 4px auto auto 4px; width: 220px; font-size: 0.8rem }
+  .app:has(main.watching) .toast { visibility: hidden }
+}

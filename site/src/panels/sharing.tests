@@ -1,5 +1,7 @@
-import test_tabs { css, open_tab }
-import ../helpers { answer_known_group, answer_with_checks, type_keys, watch_to_the_end }
+import test_tabs { css, open_tab, wait }
+import ../helpers {
+  answer_known_group, answer_with_checks, encloses, type_keys, watch_to_the_end, window_box,
+}
 
 with test_tabs
 
@@ -32,6 +34,22 @@ test "a copied link has radio=on exactly when the go had checks" {
   type_keys(without, "2 0 3 enter")
   without.click("Dare a friend with this group")
   expect without.copied()?.ends_with("/?day=thursday&group=1") == true
+}
+
+test "on a phone on its side, the notice covers neither the start, nor the castle while the tourists walk" {
+  set_time_limit(120s)
+  (width, height) = each((568, 320), (640, 360), (844, 390))
+  tab = answer_known_group("2 0 3")
+  tab.resize(width, height)
+  tab.click("Dare a friend with this group")
+  tab.click("Another group")
+  wait(1s)
+  notice = tab.bounding_box(css(".toast"))
+  expect tab.is_visible(css(".toast")) and encloses(window_box(width, height), notice)
+  expect not notice.overlaps(tab.bounding_box("Let them in"))
+
+  tab.click("Let them in")
+  expect not tab.is_visible(css(".toast"))
 }
 
 test "a damaged link still gives a game" {
