@@ -28,16 +28,25 @@ pub var pace = Pace.stroll
 pub var calls_out = false
 pub var has_checks = router.query("radio") == "on"
 live planned = planner.plan(@day, @seed)
-pub live timetable =
-  if @has_checks { Schedule.with_checks(@planned) } else { Schedule.without_checks(@planned) }
+
+pub live timetable = if @has_checks {
+  Schedule.with_checks(@planned)
+} else {
+  Schedule.without_checks(@planned)
+}
+
 pub live outing = @timetable.visit
 pub var round = new_round()
 pub var sheet = blank_sheet()
 pub live reading = @sheet.read(@outing.group)
 
 // There are none until the final answer is in.
-pub live stretches =
-  if @round.are_roofs_lifted() { stretch.stretches(@timetable, @round.counts_given()) } else { [] }
+pub live stretches = if @round.are_roofs_lifted() {
+  stretch.stretches(@timetable, @round.counts_given())
+} else {
+  []
+}
+
 pub live suspects = @stretches.flat_map(part => slips.explain(@outing, part).slips())
 
 // The crossing that was last asked for. It's in the spotlight while the replay is at it.

@@ -16,7 +16,9 @@ pub view Help() {
         "When the bus comes, pick your counts, or type them from left to right and press Enter. Then the roofs lift. If you’re wrong, the page looks for one slip that would explain the whole error: a crossing that you missed or counted backward, or a party that you took for one more or one fewer."
       </p>
       <p>
-        "To find where your count goes wrong, turn on " <strong>"Radio checks"</strong> " before you let them in. Twice on the way, everyone stops and the driver asks for your counts so far. You aren’t told if they’re right, so carry on from your own numbers. The verdict then explains each of the three stretches by itself. Only the final count earns stars."
+        "To find where your count goes wrong, turn on "
+        <strong>"Radio checks"</strong>
+        " before you let them in. Twice on the way, everyone stops and the driver asks for your counts so far. You aren’t told if they’re right, so carry on from your own numbers. The verdict then explains each of the three stretches by itself. Only the final count earns stars."
       </p>
       <shortcuts.Sheet commands={commands.all}/>
       <button class="primary" on.click={commands.close_help()}>"Got it"</button>

@@ -1,5 +1,6 @@
 // A visit as it's watched, with the places where the driver radios in for a count.
-import ./crossing { Crossing, Time }
+import ./crossing { Crossing, GroupSize, Time, most_crossings, tally, tally_at }
+import ./place { Place }
 import ./visit { Visit }
 
 // How long the next party waits after a check, in the visit's milliseconds. That's over half a
@@ -51,6 +52,9 @@ pub fn Schedule.with_checks(planned: Visit) -> Schedule {
   thirds = [planned.crossings.size / 3, planned.crossings.size * 2 / 3]
   var held = Visit(planned.castle, planned.group), checks = List<Check>(), delay = 0
   for index, crossing in planned.crossings {
+    invariant checks.size == Int(index > thirds[0]) + Int(index > thirds[1])
+    invariant every i, check in checks { check.after == thirds[i] }
+
     if thirds.has(index) {
       checks.push(Check { after: index, time: held.finishes })
       delay = held.finishes + breather - crossing.starts
@@ -68,4 +72,45 @@ spec fn is_same_walk(a: Crossing, b: Crossing) -> Bool {
     and a.to == b.to
     and a.party == b.party
     and a.ends - a.starts == b.ends - b.starts
+}
+
+// A check is a fair question. Nobody is crossing then or for most of a second after, the bus hasn't
+// come, and each place holds just what the crossings before it add up to.
+pub proof fn all_is_still(timetable: Schedule, check: Check, time: Int) {
+  require timetable.checks.has(check) and check.time <= time < check.time + 1000
+
+  spec outing = timetable.visit
+  claim every tourist: Int { outing.locate(tourist, time) is :at(_) }
+  claim time < outing.finishes
+  claim every place: Place {
+    tally_at(outing.group, outing.crossings, place, time)
+      == tally(outing.group, outing.crossings[..check.after], place)
+  }
+
+  prove every place: Place {
+    tally_at(outing.group, outing.crossings, place, time)
+      == tally(outing.group, outing.crossings[..check.after], place)
+  } by {
+    only_earlier_ones_count(outing.group, outing.crossings, check.after, place, time)
+  }
+}
+
+proof fn only_earlier_ones_count(
+  group: GroupSize,
+  crossings: [Crossing],
+  over: Size,
+  place: Place,
+  time: Int,
+) {
+  require over <= crossings.size <= most_crossings
+  require every index, crossing in crossings {
+    if index < over { crossing.ends <= time } else { time < crossing.starts }
+  }
+
+  claim tally_at(group, crossings, place, time) == tally(group, crossings[..over], place)
+
+  if crossings.size > 0 {
+    last = crossings.size - 1
+    only_earlier_ones_count(group, crossings[..last], min(over, last), place, time)
+  }
 }

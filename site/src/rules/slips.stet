@@ -1,5 +1,6 @@
 // Looks for the one slip of attention that would explain a wrong count.
-import ./crossing { Crossing }
+import ./answer { Answer }
+import ./crossing { Crossing, tally }
 import ./place { Place }
 import ./stretch { Stretch }
 import ./visit { Visit }
@@ -42,15 +43,37 @@ pub fn explain(visit: Visit, part: Stretch) -> Finding {
   if part.is_right(visit) { return :right }
   if Place.all.all(place => part.new_error(visit, place) == 0) { return :carried }
 
-  // Crossings that look alike give the same error, so there may be several.
-  var found = List<Slip>()
-  for index in part.first..part.end {
-    for kind in SlipKind.all {
-      if accounts_for(visit, part, Slip { index, kind }) { found.push(Slip { index, kind }) }
+  found = fitting_slips(visit, part)
+  if found.is_empty() { :unexplained } else { :slipped(found) }
+}
+
+// Crossings that look alike give the same error, so there may be several.
+fn fitting_slips(visit: Visit, part: Stretch) -> List<Slip> {
+  require part.end <= visit.crossings.size
+  claim every slip in result { leads_to(visit, part, slip) }
+  claim every i in 1..result.size { result[i - 1].index < result[i].index }
+  claim every index in part.first..part.end {
+    every kind: SlipKind {
+      if leads_to(visit, part, Slip { index, kind }) { result.has(Slip { index, kind }) }
     }
   }
 
-  if found.is_empty() { :unexplained } else { :slipped(found) }
+  var found = List<Slip>()
+  for index in part.first..part.end {
+    if slip_at(visit, part, index) is some(kind) { found.push(Slip { index, kind }) }
+  }
+
+  found
+}
+
+// Each kind of slip at a crossing gives a different error, so at most one fits.
+fn slip_at(visit: Visit, part: Stretch, index: Int) -> SlipKind? {
+  require part.first <= index < part.end <= visit.crossings.size
+  claim every kind: SlipKind {
+    (result == kind) == leads_to(visit, part, Slip { index, kind })
+  }
+
+  SlipKind.all.first_where(kind => accounts_for(visit, part, Slip { index, kind }))
 }
 
 // How many tourists someone who made this slip believes went the crossing's way.
@@ -113,4 +136,30 @@ spec fn as_noticed(real: Crossing, kind: SlipKind, place: Place) -> Int {
     :one_fewer => real.change(place) - one_tourist
     :one_more => real.change(place) + one_tourist
   }
+}
+
+// Without checks, a go is one stretch. Its verdict agrees with the marks, and is never "carried".
+pub proof fn a_whole_go_is_judged_as_it_is_marked(visit: Visit, said: Answer) {
+  spec whole = Stretch {
+    first: 0,
+    end: visit.crossings.size,
+    previous: Answer.empty_towers(visit.group),
+    closing: said,
+  }
+
+  claim (explain(visit, whole) == :right) == said.is_right(visit)
+  claim explain(visit, whole) != :carried
+}
+
+// A slip is never blamed on a stretch that was counted correctly, and nobody is told that they only
+// carried a mistake if they had none to carry.
+pub proof fn blame_falls_where_the_count_went_wrong(visit: Visit, part: Stretch) {
+  require part.end <= visit.crossings.size
+
+  spec was_right = every place: Place {
+    part.previous.at(place) == tally(visit.group, visit.crossings[..part.first], place)
+  }
+
+  claim if is_counted_correctly(visit, part) { explain(visit, part).slips().is_empty() }
+  claim if was_right { explain(visit, part) != :carried }
 }

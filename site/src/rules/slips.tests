@@ -1,6 +1,6 @@
 import ../tour/planner
 import ../tour/week { Day }
-import ./answer { Answer, Digit }
+import ./answer { Digit }
 import ./castle { Castle, Route }
 import ./schedule { Schedule }
 

@@ -15,11 +15,12 @@ pub fn stretches(timetable: Schedule, counts: [Answer]) -> List<Stretch> {
   // Each runs to its check, or to the end of the visit, and has the count that was given there.
   claim result.size == counts.size and every i, part in result {
     part.closing == counts[i]
-      and part.end == if i < timetable.checks.size {
-        timetable.checks[i].after
-      } else {
-        timetable.visit.crossings.size
-      }
+      and part.end
+        == if i < timetable.checks.size {
+          timetable.checks[i].after
+        } else {
+          timetable.visit.crossings.size
+        }
   }
 
   // The first starts from empty towers, and each of the others takes up where the last left off.

@@ -65,8 +65,8 @@ fn watch(tab: BrowserTab, outing: Visit, name: Str) -> List<Sighting> {
     wait(200ms)
   }
 
-  // The castle may shrink to make room for the question. In the last frames before that, everyone is
-  // already indoors or on the bus.
+  // The castle may shrink to make room for the question. In the last frames before that, everyone
+  // is already indoors or on the bus.
   wait(Duration.from_ms(timing.whole_visit(outing) - clock(tab)) - 500ms)
   tab.set_frame_rate(60)
   while not poses(outing, clock(tab), false).is_empty() { wait(10ms) }
