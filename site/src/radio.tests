@@ -140,6 +140,17 @@ test "a go that's left at a check leaves nothing behind for the next" {
   expect tab.count(css("input:checked")) == 0
 }
 
+test "a check, and the verdict after it, survive someone pressing things at random" {
+  set_time_limit(120s)
+  tab = if each(true, false) {
+    at_the_first_check()
+  } else {
+    answer_with_checks("0 0 2", "0 1 0", "2 0 2")
+  }
+
+  tab.run_random_steps(40)
+}
+
 test "the help explains the checks" {
   tab = open_tab("/")
   tab.click("How to play")

@@ -2,8 +2,8 @@
 // page scrolls.
 import test_tabs { BoundingBox, BrowserTab, css, open_tab }
 import ./helpers {
-  answer_with_checks, at_sundays_question, encloses, type_keys, watch_to_the_end, window_box,
-  window_shapes,
+  answer_with_checks, at_sundays_question, encloses, type_keys, watch_to_the_end,
+  watch_to_the_first_check, window_box, window_shapes,
 }
 
 with test_tabs
@@ -50,6 +50,21 @@ test "what a full sheet comes to is in sight, whether it's typed or picked" {
     tab.hover("Lift the roofs")
     expect_in_sight(tab, width, height, ".reading")
   }
+}
+
+test "on a phone, a check's heading is in sight, and so are the castle and Pause once it's answered" {
+  set_time_limit(120s)
+  (width, height) = each((320, 568), (568, 320), (844, 390))
+  tab = open_tab("/?day=sunday&group=77&radio=on")
+  tab.resize(width, height)
+  tab.click("Dash")
+  watch_to_the_first_check(tab)
+  expect_in_sight(tab, width, height, "#question")
+  for tower in ["Rose", "Sun", "Fern", "Moon"] { tab.click("1 in {tower}") }
+  tab.click("Radio it in")
+  expect encloses(window_box(width, height), tab.bounding_box(css(".stage")))
+  expect tab.is_focused("Pause")
+  expect_focus_in_sight(tab, width, height)
 }
 
 test "on every screen, whatever Tab reaches is in sight" {

@@ -74,7 +74,7 @@ spec fn is_same_walk(a: Crossing, b: Crossing) -> Bool {
     and a.ends - a.starts == b.ends - b.starts
 }
 
-// A check is a fair question. Nobody is crossing then or for most of a second after, the bus hasn't
+// A check is a fair question. Until the next party sets off, nobody is crossing, the bus hasn't
 // come, and each place holds just what the crossings before it add up to.
 pub proof fn all_is_still(timetable: Schedule, check: Check, time: Int) {
   require timetable.checks.has(check) and check.time <= time < check.time + 1000
