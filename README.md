@@ -66,6 +66,7 @@ order of the crossings. That includes one that would have taken your own count b
 - **A walker may be in plain sight for as little as 0.3 s,** which is enough at any pace.
 - **On a phone on its side,** the clipboard narrows to Pause and any spelled-out crossings while the tourists
   walk. At 640 by 360, that draws Sunday's castle at least half as wide again as it is beside a sheet.
+  Notices come over the title there, and are hidden while the tourists walk.
 
 ## The rules that it keeps
 
@@ -77,7 +78,7 @@ These hold for every visit that the code could make, whatever the planner propos
   Someone who's in the middle of a crossing counts as outdoors.
 - **Each count is what the crossings so far add up to.** At every instant, a tower has exactly those
   who have arrived there and haven't set off again.
-- **No tower goes below zero,** or holds more than nine, at any instant. So the right answer always
+- **No tower goes below zero,** or holds more than nine, at any instant. So the right final answer always
   fits the digits, and a sheet that has it is taken and marked right.
 - **Nobody changes place except by a crossing.** It starts where they stood, uses one of the castle's
   doors or bridges, lasts at least a second of the visit's time, and is walked by its whole party.
@@ -85,14 +86,23 @@ These hold for every visit that the code could make, whatever the planner propos
 - **Everyone who's crossing is given exactly one figure.** Someone who's standing in a tower has none
   until the roofs lift, and the bus doesn't come until every crossing is over. Where a figure goes,
   and whether it shows, are only tested.
-- **A crossing is offered as the explanation only if it accounts for the entire error.** Counting
-  the visit again with that one crossing left out, or turned round, gives exactly the player's number
-  for every place. Every such crossing is offered once, since look-alikes can't be told apart, and
-  none is offered for a right answer.
+- **A slip is offered for a wrong count exactly when it alone takes your previous count to that one,** for
+  every place. A go without checks is one stretch, from empty towers. Each crossing is offered at most
+  once, in order, and none is offered for a true count, or for a stretch that was counted correctly.
+- **A stretch is right exactly when its closing count is true,** and otherwise carried exactly when counting
+  it correctly gives that count. The stretches cover the visit end to end, each from the count before it.
+- **Nobody is mid-crossing at a check,** or until a second of the visit's time has passed, and the visit
+  isn't over. Each tower then holds what the crossings before the check add up to. That the wait is half a
+  second of yours at every pace, and that the check comes as soon as it can, are only tested.
+- **With checks, the same people walk the same ways in the same order,** and take as long over it. The two
+  checks follow a third and two thirds of the crossings. Without them, the planned visit is untouched.
+  That holding a stretch back breaks none of the rules above is checked on every call.
+- **A round's clock never passes a check that hasn't had its count,** and nothing but a count restarts it
+  there. The round keeps those counts to itself until the final answer, and its replay doesn't stop for them.
 - **A round takes one answer, and only once its clock has run out.** It can't be wound, and its roofs
   don't lift, before that answer. Its clock keeps time, but moves just a fifth of a second after any
   longer stall. The length that's worked out for a visit covers all its crossings. That the page gives
-  a round that length, and a new group with each round, is only tested.
+  a round that length, its checks' times and a new group is only tested.
 - **An answer says just what's on the sheet.** A blank is never taken for a zero, and a full sheet is
   refused exactly when it has more people than the group. Writing or rubbing out a count changes no
   other row. Which row a key or a press goes to is only tested.
@@ -107,10 +117,11 @@ The proofs stop at values. None says what a view draws, or what a handler passes
 
 **Every move can be seen.** Three checks each cover what the one before takes for granted.
 
-1. In a model of the picture, for generated visits, each walker is in the frame and clear of the roofs
-   and of other tourists for an unbroken half second at a stroll, and three tenths of a second at any
-   pace. The tightest is Sunday's path to Sun, with 0.54 s at a stroll. That was so in one run over all
-   seven million visits that the page deals, though a link can name others. (scene/sight.tests)
+1. In a model of the picture, for generated visits with checks and without, each walker is in the frame
+   and clear of the roofs and of other tourists for an unbroken half second at a stroll, and three
+   tenths of a second at any pace. The tightest is Sunday's path to Sun, with 0.54 s at a stroll. That
+   was so in one run over all seven million visits that the page deals, though a link can name others.
+   With radio checks, it was so over the first 100,000 of each day. (scene/sight.tests)
 2. In Chromium, for one visit of each day, the figures are where the model has them, no figure or roof
    is larger than it says, and only the roofs are drawn in front of the tourists. (scene/sight.tests)
 3. In photographs of one visit of each day, someone really shows on every path and bridge, nobody shows
@@ -130,7 +141,11 @@ These are only tested too:
 - That the planner makes a visit with what its day promises.
 - That the page shows the proved counts and slips. The shields, the chart, the marks and the wording of
   a slip match a visit that was worked out by hand, and the shields match a plain count of another.
-- Pausing, hidden tabs, keys, double clicks, links and saved stars.
+- That the page reads the same until the final answer whatever was said at the checks, that each sheet
+  starts blank, and that no count, lifted roof or bus shows at a check. (radio.tests)
+- That at 640 by 360, Sunday's castle is half as wide again while the tourists walk, with Pause and three
+  spelled-out crossings in sight. On a phone on its side, "Link copied" is clear of "Let them in".
+- The radio switch, pausing, hidden tabs, keys, double clicks, links and saved stars.
 
 ### Checked as it runs
 
@@ -145,15 +160,15 @@ All of it is in site/src, apart from the scripts in test/.
 
 | Where | What |
 |-|-|
-| rules/ | Visits, head counts, answers, slips and rounds, with their claims. Start at visit.stet and slips.stet. |
+| rules/ | Visits, head counts, answers, radio checks, stretches, slips and rounds, with their claims. Start at visit.stet and slips.stet. |
 | tour/ | The week's castles, the planner that makes up a visit from a seed, and the saved stars. |
 | scene/ | The picture, which is worked out from a visit and a time. |
 | panels/, replay/ | The guide's clipboard, and the replay's controls and chart. |
 | game.stet | The state. |
 
-A link holds only a day and a seed, so changing the planner, the castles or the walking times changes
-what an old link shows. It also changes the known visit in helpers.tests, and the crowded ones in
-scene/sight.tests.
+A link holds only a day, a seed and whether there are checks, so changing the planner, the castles or
+the walking times changes what an old link shows. It also changes the known visit in helpers.tests, and
+the crowded ones in scene/sight.tests.
 
 The page uses Stet's look, icons, dialog, toasts and shortcuts. It leaves extra/data_table, because the
 replay's chart is a diagram whose columns are buttons, with arrows across its rows, and has nothing to
