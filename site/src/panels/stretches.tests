@@ -51,7 +51,8 @@ test "two slips in one go are both found, and the stretch between them is carrie
   expect stars(tab) == "☆☆☆"
   expect row(tab, "given") == ["0 0 2", "0 1 0", "2 0 2"]
   expect row(tab, "really") == ["1 0 2", "1 1 0", "2 0 3"]
-  expect tab.texts(css(".given .mistaken")) == ["0", "0", "2"]
+  expect tab.texts(css(".paper .mistaken")) == ["0", "0", "2"]
+  expect tab.texts(css(".chart .mistaken")) == ["0", "0"]
 }
 
 test "a slip in the middle stretch is carried to the end, and plays when it's pressed" {
