@@ -69,6 +69,7 @@ fn watch(tab: BrowserTab, outing: Visit, name: Str) -> List<Sighting> {
   // is already indoors or on the bus.
   wait(Duration.from_ms(timing.whole_visit(outing) - clock(tab)) - 500ms)
   tab.set_frame_rate(60)
+  wait(Duration.from_ms(timing.whole_visit(outing) - clock(tab)) - 250ms)
   while not poses(outing, clock(tab), false).is_empty() { wait(10ms) }
   retake(tab, outing.castle, lens, empty)
   tab.set_frame_rate(5)
