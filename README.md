@@ -27,6 +27,7 @@ Sunday has four towers, and up to three clumps on the move at once. Each go brin
 - **A perfect count** earns one, two or three stars, by its pace. Each day's best is kept in your
   browser. Every day is open from the start, and pausing or having the crossings spelled out costs nothing.
 - **Dare a friend** copies a link to the same group. It has `radio=on` exactly when the go had checks.
+  Its notice, "Link copied", keeps clear of **Let them in**.
 - **Keys:** P starts and pauses, J and K step through a replay, and ? opens the help.
 
 ### Slips
@@ -34,6 +35,15 @@ Sunday has four towers, and up to three clumps on the move at once. Each go brin
 A slip is one crossing that was missed or counted backward, or a party of two or more that was taken for
 one more or one fewer than it was. Every slip that alone gives exactly your numbers is listed, in the
 order of the crossings. That includes one that would have taken your own count below zero on the way.
+
+After a wrong answer, one line under the verdict's heading names the slip that explains it. A perfect
+final count has no such line.
+
+- **It names a slip that the verdict lists, and that alone gives your final answer.** With radio checks, a
+  slip that explains its stretch but only part of the final error, or none of it, isn't named or counted.
+- **Of several, it names the earliest,** and says how many others would do. Pressing it plays that crossing.
+- **With none to name,** it's plain text: "No single slip explains your answer."
+- **It's in sight without scrolling** when the verdict appears, at 1280 by 800, 360 by 640 and 640 by 360.
 
 ### Radio checks
 
@@ -67,6 +77,8 @@ order of the crossings. That includes one that would have taken your own count b
 - **On a phone on its side,** the clipboard narrows to Pause and any spelled-out crossings while the tourists
   walk. At 640 by 360, that draws Sunday's castle at least half as wide again as it is beside a sheet.
   Notices come over the title there, and are hidden while the tourists walk.
+- **In a window under 640 wide, the castle stays small.** The clipboard is beneath it there, even on a phone
+  on its side, and the picture takes less than half the window's height.
 
 ## The rules that it keeps
 
