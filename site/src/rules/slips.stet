@@ -47,6 +47,37 @@ pub fn explain(visit: Visit, part: Stretch) -> Finding {
   if found.is_empty() { :unexplained } else { :slipped(found) }
 }
 
+// Those of the `listed` slips that explain the final answer, earliest first. A slip that explains
+// its own stretch may account for only part of the final error, or have been put right since.
+pub fn explain_answer(visit: Visit, said: Answer, listed: [Slip]) -> List<Slip> {
+  claim every slip in result {
+    listed.has(slip) and leads_to(visit, whole_go(visit, said), slip)
+  }
+
+  claim if not said.is_right(visit) {
+    every slip in listed {
+      if leads_to(visit, whole_go(visit, said), slip) { result.has(slip) }
+    }
+  }
+
+  claim every i in 1..result.size { result[i - 1].index < result[i].index }
+
+  // Whatever went wrong on the way, nothing is blamed for an answer that's right.
+  claim if said.is_right(visit) { result.is_empty() }
+
+  explain(visit, whole_go(visit, said)).slips().filter(slip => listed.has(slip))
+}
+
+fn whole_go(visit: Visit, said: Answer) -> Stretch {
+  claim result.first == 0 and result.end == visit.crossings.size and result.closing == said
+  claim every place: Place {
+    result.previous.at(place) == if place == :lawn { visit.group } else { 0 }
+  }
+
+  empty = Answer.empty_towers(visit.group)
+  Stretch { first: 0, end: visit.crossings.size, previous: empty, closing: said }
+}
+
 // Crossings that look alike give the same error, so there may be several.
 fn fitting_slips(visit: Visit, part: Stretch) -> List<Slip> {
   require part.end <= visit.crossings.size

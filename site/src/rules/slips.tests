@@ -61,6 +61,15 @@ test "all the slips that give the same error are offered" {
   expect slips_for(5, 1, 1) == [(1, :reversed), (2, :missed), (4, :reversed)]
 }
 
+test "only a listed slip that accounts for the whole error explains an answer" {
+  said = Answer.of(10, [4, 2, 1, 0]) else panic("that's more than the group")
+  (early, late) = (Slip { index: 1, kind: :missed }, Slip { index: 4, kind: :missed })
+  beside_the_point = [Slip { index: 2, kind: :missed }, Slip { index: 3, kind: :missed }]
+  expect explain_answer(sample(), said, [late, beside_the_point[0], early, late]) == [early, late]
+  expect explain_answer(sample(), said, beside_the_point) == []
+  expect explain_answer(sample(), said, []) == []
+}
+
 test "a crossing that explains only part of the error isn't offered" {
   expect slips_for(4, 4, 0) == []  // Two were missed.
   expect slips_for(4, 2, 2) == []  // One was missed, and Fern is wrong as well.
@@ -127,4 +136,32 @@ test "a player who makes one slip in any stretch is offered it there, and blamed
       expect finding.slips().all(other => count_on(outing, part, other) == closing)
     }
   }
+}
+
+test "the slips that explain an answer are the listed ones that give it when counting from the start" (
+  day: Day,
+  seed: u32,
+  mistakes: [(u8, SlipKind?); 3],
+) {
+  timetable = Schedule.with_checks(planner.plan(day, seed))
+  outing = timetable.visit
+  empty = Answer.empty_towers(outing.group)
+
+  // The player counts on from their own numbers, and may slip once in each stretch.
+  ends = [0, day.crossings / 3, day.crossings * 2 / 3, day.crossings]
+  var counts = List<Answer>()
+  for i, (position, made) in mistakes {
+    previous = counts.last() else empty
+    part = Stretch { first: ends[i], end: ends[i + 1], previous, closing: empty }
+    index = part.first + Int(position) % (part.end - part.first)
+    heads = count_on(outing, part, made.map(kind => Slip { index, kind }))
+    counts.push(as_answer(outing, heads) else previous)
+  }
+
+  said = counts[2]
+  listed = stretch.stretches(timetable, counts).flat_map(part => explain(outing, part).slips())
+  whole = Stretch { first: 0, end: day.crossings, previous: empty, closing: said }
+  expect explain_answer(outing, said, listed) == listed.filter(
+    slip => count_on(outing, whole, slip) == Place.all.map(place => said.at(place))
+  )
 }
