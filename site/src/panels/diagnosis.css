@@ -4,7 +4,7 @@ p { margin: 0; font-size: 0.88rem; color: var(--muted-foreground) }
 ul { margin: 2px 0 0; padding: 0; list-style: none }
 li { margin: 0 }
 
-.suspect {
+.suspect, .culprit {
   display: flex;
   align-items: center;
   gap: 8px;
@@ -16,9 +16,11 @@ li { margin: 0 }
   background: rgb(255 210 31 / 0.22);
 }
 
-.suspect:hover { background: rgb(255 210 31 / 0.38) }
-.suspect[aria-current="true"] { box-shadow: inset 0 0 0 2px var(--gold) }
-.suspect span { flex: 1; display: grid; line-height: 1.3 }
+:is(.suspect, .culprit):hover { background: rgb(255 210 31 / 0.38) }
+:is(.suspect, .culprit)[aria-current="true"] { box-shadow: inset 0 0 0 2px var(--gold) }
+:is(.suspect, .culprit) span { flex: 1; display: grid; line-height: 1.3 }
 .suspect strong { font-size: 0.9rem }
 .suspect small { color: inherit }
-.suspect :global(svg) { width: 24px; height: 24px; color: var(--gold) }
+:is(.suspect, .culprit) :global(svg) { width: 24px; height: 24px; color: var(--gold) }
+
+.culprit, .no-culprit { font-size: 0.9rem; font-weight: 700; color: var(--foreground) }

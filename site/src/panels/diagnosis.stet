@@ -1,8 +1,38 @@
 // Says which slip would explain a wrong answer, or that no single one does.
 import icons { Icon }
 import ../game
-import ../rules/slips { Slip }
+import ../rules/answer { Answer }
+import ../rules/slips { Slip, explain_answer }
 import ../words
+
+// The line under the verdict's heading.
+pub view Culprit(said: Answer) {
+  live found = explain_answer(game.outing, said, game.suspects)
+  live others = @found.size - 1
+
+  if @found.first() is some(slip) {
+    counted =
+      slip.kind.heads_counted(game.outing.crossings[slip.index]).with_noun("tourist", "tourists")
+    <button
+      class="plain culprit"
+      aria-current={game.spotlit == slip.index}
+      on.click={game.show(slip.index)}
+    >
+      <span>
+        match slip.kind {
+          :missed => "Missing crossing {slip.index + 1}"
+          :reversed => "Counting crossing {slip.index + 1} backward"
+          :one_fewer | :one_more => "Counting crossing {slip.index + 1} as {counted}"
+        }
+        " would explain your answer."
+        if @others > 0 { " So would {@others.with_noun("other", "others")}." }
+      </span>
+      <Icon name={icons.circle_play}/>
+    </button>
+  } else {
+    <p class="no-culprit">"No single slip explains your answer."</p>
+  }
+}
 
 pub view Diagnosis() {
   live count = game.suspects.size

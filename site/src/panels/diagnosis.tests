@@ -1,5 +1,5 @@
-import test_tabs { css, wait }
-import ../helpers { answer_known_group }
+import test_tabs { BrowserTab, css, wait }
+import ../helpers { answer_known_group, answer_with_checks }
 
 with test_tabs
 
@@ -62,4 +62,75 @@ test "no crossing is blamed when it would explain only part of the error" {
   tab = answer_known_group("3 1 2")
   expect tab.texts(css("h2, h3")) == ["0 of 3 towers right", "No single slip explains it"]
   expect tab.count(css(".suspect, .suspected")) == 0
+}
+
+// Whatever comes directly under the verdict's heading.
+fn top_line(tab: BrowserTab) -> Text { tab.texts(css("h2 + *")).join("") }
+
+test "the top line names each kind of slip, and the earliest of several" {
+  (digits, line) = each(
+    ("2 1 2", "Missing crossing 10 would explain your answer."),
+    ("4 0 3", "Counting crossing 4 backward would explain your answer."),
+    ("3 0 2", "Counting crossing 3 as 1 tourist would explain your answer. So would 1 other."),
+    ("3 0 3", "Counting crossing 1 as 3 tourists would explain your answer. So would 2 others."),
+    ("3 1 2", "No single slip explains your answer."),
+  )
+  expect top_line(answer_known_group(digits)) == line
+}
+
+// With checks, the true counts are 1 0 2, then 1 1 0, then 2 0 3.
+
+test "pressing the top line plays its crossing, as pressing it in the list does" {
+  tab = answer_with_checks("1 0 2", "3 1 0", "4 0 3")
+  expect top_line(tab) == "Counting crossing 4 backward would explain your answer."
+  expect tab.is_focused(css("h2"))
+  tab.click(each(css(".culprit"), css(".suspect")))
+  expect tab.value("Time") == "11956"
+  wait(10s)
+  expect tab.is_visible("Crossing 4: 1 tourist out of Rose") and tab.value("Time") == "16079"
+  expect tab.count(css(".paper [aria-current=true]")) == 2
+}
+
+test "the top line leaves out a slip that the checks have ruled out" {
+  // Without checks, crossings 1 and 2 would explain this answer too.
+  tab = answer_with_checks("1 0 2", "1 1 0", "1 0 3")
+  expect top_line(tab)
+    == "Counting crossing 8 as 1 tourist would explain your answer. So would 1 other."
+  expect tab.texts(css("#stretch-3 .suspect strong"))
+    == ["Did you count crossing 8 as 1 tourist?", "Did you miss crossing 9?"]
+}
+
+test "a listed slip is named and counted only if it alone gives the final answer" {
+  (first, second, last, listed, line) = each(
+    // Rose is put right by check 2, and then Fern goes wrong.
+    ("0 0 2", "1 1 0", "2 1 2", 3, "Missing crossing 10 would explain your answer."),
+    // The answer has two slips in it, and each explains only its own stretch.
+    ("0 0 2", "0 1 0", "1 1 2", 3, "No single slip explains your answer."),
+    // Crossing 11 would give this answer only from the wrong count at check 2.
+    ("0 0 2", "0 1 0", "2 0 2", 3, "No single slip explains your answer."),
+    // Rose is put right and then goes wrong in the same way, so either stretch's slips give it.
+    (
+      "0 0 2",
+      "1 1 0",
+      "1 0 3",
+      4,
+      "Counting crossing 1 as 1 tourist would explain your answer. So would 3 others.",
+    ),
+  )
+  tab = answer_with_checks(first, second, last)
+  expect tab.count(css(".suspect")) == listed and top_line(tab) == line
+}
+
+test "with no slip to name, the top line can't be pressed" {
+  tab = answer_with_checks("1 0 2", "1 1 0", "1 1 1")
+  expect top_line(tab) == "No single slip explains your answer."
+  expect tab.count(css("h2 + p")) == 1 and tab.is_focused(css("h2"))
+  tab.press("tab")
+  expect tab.is_focused("Another group")
+}
+
+test "a perfect final count has no top line, even after a slip on the way" {
+  tab = answer_with_checks("1 0 2", each("1 1 0", "2 0 0"), "2 0 3")
+  expect tab.is_focused(css("h2", text: "All accounted for!"))
+  expect top_line(tab) == "5 still indoors and 4 on the bus make 9."
 }

@@ -5,7 +5,7 @@ import ../rules/place { Place }
 import ../scene/emblem { Emblem }
 import ../tour/progress { most_stars }
 import ../tour/week { Day }
-import ./diagnosis { Diagnosis }
+import ./diagnosis { Culprit, Diagnosis }
 import ./sharing { ShareButton }
 import ./stars { StarRow }
 import ./stretches { Stretches }
@@ -21,6 +21,7 @@ pub view Verdict(said: Answer) {
   <h2 tabindex="-1" autofocus>
     if @is_perfect { "All accounted for!" } else { "{@right} of {@towers.size} towers right" }
   </h2>
+  if not @is_perfect { <Culprit said={said}/> }
   <p class="total">
     "{@outing.group - @aboard} still indoors and {@aboard} on the bus make {@outing.group}."
   </p>
