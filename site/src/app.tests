@@ -1,7 +1,7 @@
 import test_tabs { BrowserTab, becomes_true, css, open_blank_tab, open_tab, wait }
 import ./helpers {
-  answer_known_group, at_sundays_question, clock, encloses, type_keys, wait_for_check, window_box,
-  window_shapes,
+  answer_known_group, at_sundays_question, clock, encloses, give_counts, type_keys, wait_for_check,
+  watch_to_the_first_check, window_box, window_shapes,
 }
 import ./tour/week { Day }
 
@@ -129,8 +129,8 @@ test "whichever control plays the replay, the whole castle is in view" {
   type_keys(tab, "4 0 5 2 enter")
   wait(2s)
   controls = [
-    css(".suspect"), css(".play"), "Previous crossing", "Next crossing", "Time", css("#crossing-1"),
-    css("#crossing-18"),
+    css(".culprit"), css(".suspect"), css(".play"), "Previous crossing", "Next crossing", "Time",
+    css("#crossing-1"), css("#crossing-18"),
   ]
   for (width, height) in window_shapes {
     tab.resize(width, height)
@@ -139,6 +139,24 @@ test "whichever control plays the replay, the whole castle is in view" {
       expect_whole_castle(tab, width, height)
     }
   }
+}
+
+test "on a phone on its side, the slip is named in sight, and plays with the whole castle in view" {
+  set_time_limit(120s)
+  tab = open_blank_tab()
+  tab.resize(640, 360)
+  tab.visit("/?day=sunday&group=77&radio=on")
+  watch_to_the_first_check(tab)
+  give_counts(tab, "1 0 4 2", "3 5 0 2", "2 0 0 7")
+  expect tab.texts(css(".culprit")) == ["Missing crossing 11 would explain your answer."]
+  line = tab.bounding_box(css(".culprit"))
+  expect encloses(window_box(640, 360), line)
+    and not tab.bounding_box(css(".actions")).overlaps(line)
+
+  tab.click(css(".culprit"))
+  wait(2s)
+  expect tab.is_visible("Crossing 11: 2 tourists out of Moon")
+  expect_to_fit(tab, 640, 360)
 }
 
 fn expect_to_fit(tab: BrowserTab, width: Int, height: Int) {

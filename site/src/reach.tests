@@ -1,9 +1,10 @@
 // What the player needs next is on the screen, and isn't behind anything that stays put while the
 // page scrolls.
-import test_tabs { BoundingBox, BrowserTab, css, open_tab }
+import test_tabs { BoundingBox, BrowserTab, css, open_blank_tab, open_tab }
 import ./helpers {
-  answer_with_checks, at_sundays_question, encloses, type_keys, watch_to_the_end,
-  watch_to_the_first_check, window_box, window_shapes,
+  answer_with_checks, at_sundays_question, encloses, give_counts, known_group,
+  known_group_with_checks, type_keys, watch_to_the_end, watch_to_the_first_check, window_box,
+  window_shapes,
 }
 
 with test_tabs
@@ -67,6 +68,49 @@ test "on a phone, a check's heading is in sight, and so are the castle and Pause
   expect_focus_in_sight(tab, width, height)
 }
 
+fn open_at(width: Int, height: Int, address: Str) -> BrowserTab {
+  tab = open_blank_tab()
+  tab.resize(width, height)
+  tab.visit(address)
+  tab
+}
+
+test "on a laptop, a slip in the third stretch is named in sight" {
+  set_time_limit(120s)
+  tab = open_at(1280, 800, known_group_with_checks)
+  watch_to_the_first_check(tab)
+  give_counts(tab, "1 0 2", "1 1 0", "1 0 3")
+  expect tab.texts(css(".culprit"))
+    == ["Counting crossing 8 as 1 tourist would explain your answer. So would 1 other."]
+  expect_in_sight(tab, 1280, 800, ".culprit")
+}
+
+test "on an upright phone, the slip is named in sight, and Tab and Enter play it" {
+  set_time_limit(120s)
+  tab = open_at(360, 640, known_group)
+  watch_to_the_end(tab)
+  type_keys(tab, "1 0 3 enter")
+  expect tab.texts(css(".culprit"))
+    == ["Counting crossing 1 as 1 tourist would explain your answer. So would 3 others."]
+  expect_in_sight(tab, 360, 640, ".culprit")
+  type_keys(tab, "tab enter")
+  expect tab.is_visible("Crossing 1: 2 tourists into Rose")
+}
+
+test "the verdict's top line is in sight, however far the sheet was scrolled to answer it" {
+  set_time_limit(120s)
+  (width, height) = each((1280, 800), (360, 640), (640, 360))
+  (counts, line) = each(([2, 0, 0, 4], ".culprit"), ([1, 1, 1, 1], ".no-culprit"))
+  tab = open_at(width, height, "/?day=sunday&group=77")
+  tab.click("Dash")
+  watch_to_the_end(tab)
+  for i, tower in ["Rose", "Sun", "Fern", "Moon"] { tab.click("{counts[i]} in {tower}") }
+  tab.scroll_by("Lift the roofs", 0.0, 2000.0)
+  tab.click("Lift the roofs")
+  expect tab.is_focused(css("h2"))
+  expect_in_sight(tab, width, height, line)
+}
+
 test "on every screen, whatever Tab reaches is in sight" {
   set_time_limit(5m)
   tab = open_tab("/?day=sunday&group=2")
@@ -75,7 +119,7 @@ test "on every screen, whatever Tab reaches is in sight" {
   tab_to_and_fro(tab, "0 in Rose", "Lift the roofs")
   tab.focus("0 in Rose")
   type_keys(tab, "4 0 5 2 enter")
-  tab_to_and_fro(tab, css(".suspect"), css("#crossing-18"))
+  tab_to_and_fro(tab, css(".culprit"), css("#crossing-18"))
 }
 
 test "so is every slip of a verdict that has three stretches" {
