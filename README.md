@@ -76,7 +76,8 @@ final count has no such line.
 - **A walker may be in plain sight for as little as 0.3 s,** which is enough at any pace.
 - **On a phone on its side,** the clipboard narrows to Pause and any spelled-out crossings while the tourists
   walk. At 640 by 360, that draws Sunday's castle at least half as wide again as it is beside a sheet.
-  Notices come over the title there, and are hidden while the tourists walk.
+- **In an upright window, or one up to 740 high,** notices come at the top left, and are hidden while the
+  tourists walk. They cover the title, or the top of the picture if the page has been scrolled.
 - **In a window under 640 wide, the castle stays small.** The clipboard is beneath it there, even on a phone
   on its side, and the picture takes less than half the window's height.
 
@@ -156,7 +157,8 @@ These are only tested too:
 - That the page reads the same until the final answer whatever was said at the checks, that each sheet
   starts blank, and that no count, lifted roof or bus shows at a check. (radio.tests)
 - That at 640 by 360, Sunday's castle is half as wide again while the tourists walk, with Pause and three
-  spelled-out crossings in sight. On a phone on its side, "Link copied" is clear of "Let them in".
+  spelled-out crossings in sight.
+- That one "Link copied" notice is clear of "Let them in", on phones, on a tablet and in short laptop windows.
 - The radio switch, pausing, hidden tabs, keys, double clicks, links and saved stars.
 
 ### Checked as it runs

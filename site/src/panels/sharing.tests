@@ -2,6 +2,7 @@ import test_tabs { css, open_tab, wait }
 import ../helpers {
   answer_known_group, answer_with_checks, encloses, type_keys, watch_to_the_end, window_box,
 }
+import ../tour/week { Day }
 
 with test_tabs
 
@@ -36,9 +37,9 @@ test "a copied link has radio=on exactly when the go had checks" {
   expect without.copied()?.ends_with("/?day=thursday&group=1") == true
 }
 
-test "on a phone on its side, the notice covers neither the start, nor the castle while the tourists walk" {
+test "on a phone or in a short window, the notice covers neither the start, nor the castle while the tourists walk" {
   set_time_limit(120s)
-  (width, height) = each((568, 320), (640, 360), (844, 390))
+  (width, height) = each((568, 320), (640, 360), (844, 390), (360, 640), (1280, 570))
   tab = answer_known_group("2 0 3")
   tab.resize(width, height)
   tab.click("Dare a friend with this group")
@@ -50,6 +51,19 @@ test "on a phone on its side, the notice covers neither the start, nor the castl
 
   tab.click("Let them in")
   expect not tab.is_visible(css(".toast"))
+}
+
+test "the notice is clear of every day's start, wherever the window puts that" {
+  set_time_limit(120s)
+  (width, height) = each((360, 640), (768, 1024), (1280, 570), (1366, 700), (1280, 741))
+  tab = answer_known_group("1 0 3")
+  tab.resize(width, height)
+  tab.click("Dare a friend with this group")
+  for day in Day.all {
+    tab.click(day.title)
+    expect tab.is_visible(css(".toast"))
+    expect not tab.bounding_box(css(".toast")).overlaps(tab.bounding_box("Let them in"))
+  }
 }
 
 test "a damaged link still gives a game" {
