@@ -71,6 +71,9 @@ final count has no such line.
 - **The chart and the shields can differ.** The chart counts whole crossings in the order that they start,
   and the shields count an instant, at which another party may have set off. A party counts as outdoors
   until its last member stops.
+- **The verdict's top line asks only whether a listed slip gives your final answer.** So if a slip was put right
+  by a check, and a later one left the same error, it names the earlier. And it says that no single slip
+  explains your answer when one would, but your counts at the checks have kept it off the lists.
 - **A link's group earns stars even after its answer has been seen.**
 - **A reload, or a press on a day, ends a go** without asking. Only the stars are saved.
 - **A walker may be in plain sight for as little as 0.3 s,** which is enough at any pace.
@@ -102,6 +105,9 @@ These hold for every visit that the code could make, whatever the planner propos
 - **A slip is offered for a wrong count exactly when it alone takes your previous count to that one,** for
   every place. A go without checks is one stretch, from empty towers. Each crossing is offered at most
   once, in order, and none is offered for a true count, or for a stretch that was counted correctly.
+- **The slips found for the verdict's top line are exactly the listed ones that alone give your final answer,**
+  counting from empty towers. They're in order, each once, and a right answer has none. That the page passes
+  in the slips that it lists, and names the first, is only tested.
 - **A stretch is right exactly when its closing count is true,** and otherwise carried exactly when counting
   it correctly gives that count. The stretches cover the visit end to end, each from the count before it.
 - **Nobody is mid-crossing at a check,** or until a second of the visit's time has passed, and the visit
@@ -149,6 +155,8 @@ These are only tested too:
   plays the replay, and the caption hides nobody.
 - That in those seven, whatever Tab reaches is in sight, and so is the reason for refusing an answer.
   (reach.tests)
+- The wording of the verdict's top line, that pressing it plays its crossing, and that it's in sight when the
+  verdict appears, whether the answer was typed or picked.
 - That a picked pace or number shows in high contrast. (test/contrast.mjs)
 - That the roofs cover every spot in the rooms until the answer, and are then clear of them all.
 - That the planner makes a visit with what its day promises.

@@ -65,7 +65,17 @@ pub fn explain_answer(visit: Visit, said: Answer, listed: [Slip]) -> List<Slip> 
   // Whatever went wrong on the way, nothing is blamed for an answer that's right.
   claim if said.is_right(visit) { result.is_empty() }
 
-  explain(visit, whole_go(visit, said)).slips().filter(slip => listed.has(slip))
+  whole = whole_go(visit, said)
+  fitting = explain(visit, whole).slips()
+  prove whole.is_right(visit) == said.is_right(visit)
+  prove every i in 1..fitting.size { fitting[i - 1].index < fitting[i].index }
+  prove every slip in listed {
+    if not said.is_right(visit) and leads_to(visit, whole, slip) {
+      fitting.has(Slip { index: slip.index, kind: slip.kind })
+    }
+  }
+
+  fitting.filter(slip => listed.has(slip))
 }
 
 fn whole_go(visit: Visit, said: Answer) -> Stretch {
