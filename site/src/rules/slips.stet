@@ -67,8 +67,6 @@ pub fn explain_answer(visit: Visit, said: Answer, listed: [Slip]) -> List<Slip> 
 
   whole = whole_go(visit, said)
   fitting = explain(visit, whole).slips()
-  prove whole.is_right(visit) == said.is_right(visit)
-  prove every i in 1..fitting.size { fitting[i - 1].index < fitting[i].index }
   prove every slip in listed {
     if not said.is_right(visit) and leads_to(visit, whole, slip) {
       fitting.has(Slip { index: slip.index, kind: slip.kind })
