@@ -88,49 +88,59 @@ final count has no such line.
 
 ### Proved
 
-These hold for every visit that the code could make, whatever the planner proposes.
+These hold for every visit that the game could make up. They're about the counts, slips and times that it
+works out. **That the page passes the right things to these rules, and draws what they give, is only tested.**
+That includes the wording of a slip, which slip the top line names, and which row a key or a press goes to.
 
-- **The numbers indoors and outdoors add up to the whole group,** at every instant of a visit.
-  Someone who's in the middle of a crossing counts as outdoors.
-- **Each count is what the crossings so far add up to.** At every instant, a tower has exactly those
-  who have arrived there and haven't set off again.
-- **No tower goes below zero,** or holds more than nine, at any instant. So the right final answer always
-  fits the digits, and a sheet that has it is taken and marked right.
-- **Nobody changes place except by a crossing.** It starts where they stood, uses one of the castle's
-  doors or bridges, lasts at least a second of the visit's time, and is walked by its whole party.
-  A visit takes any next crossing that keeps these rules, up to a hundred.
-- **Everyone who's crossing is given exactly one figure.** Someone who's standing in a tower has none
-  until the roofs lift, and the bus doesn't come until every crossing is over. Where a figure goes,
-  and whether it shows, are only tested.
-- **A slip is offered for a wrong count exactly when it alone takes your previous count to that one,** for
-  every place. A go without checks is one stretch, from empty towers. Each crossing is offered at most
-  once, in order, and none is offered for a true count, or for a stretch that was counted correctly.
-- **The slips found for the verdict's top line are exactly the listed ones that alone give your final answer,**
-  counting from empty towers. They're in order, each once, and a right answer has none. That the page passes
-  in the slips that it lists, and names the first, is only tested.
-- **A stretch is right exactly when its closing count is true,** and otherwise carried exactly when counting
-  it correctly gives that count. The stretches cover the visit end to end, each from the count before it.
-- **Nobody is mid-crossing at a check,** or until a second of the visit's time has passed, and the visit
-  isn't over. Each tower then holds what the crossings before the check add up to. That the wait is half a
-  second of yours at every pace, and that the check comes as soon as it can, are only tested.
-- **With checks, the same people walk the same ways in the same order,** and take as long over it. The two
-  checks follow a third and two thirds of the crossings. Without them, the planned visit is untouched.
-  That holding a stretch back breaks none of the rules above is checked on every call.
-- **A round's clock never passes a check that hasn't had its count,** and nothing but a count restarts it
-  there. The round keeps those counts to itself until the final answer, and its replay doesn't stop for them.
-- **A round takes one answer, and only once its clock has run out.** It can't be wound, and its roofs
-  don't lift, before that answer. Its clock keeps time, but moves just a fifth of a second after any
-  longer stall. The length that's worked out for a visit covers all its crossings. That the page gives
-  a round that length, its checks' times and a new group is only tested.
-- **An answer says just what's on the sheet.** A blank is never taken for a zero, and a full sheet is
-  refused exactly when it has more people than the group. Writing or rubbing out a count changes no
-  other row. Which row a key or a press goes to is only tested.
-- **No handler records stars unless the round has taken an answer and the marking has said "right",**
-  nothing but giving an answer writes to what's saved, and recording never lowers a day's stars. The
-  first two rely on Stet's experimental model of a page. That it's the same answer that's taken and
-  marked, and the right day and number of stars, is only tested.
+The tourists:
 
-The proofs stop at values. None says what a view draws, or what a handler passes to the rules.
+- **The numbers indoors and outdoors add up to the whole group,** at every instant. Someone who's in the
+  middle of a crossing counts as outdoors.
+- **A tower's count is those who have arrived there and haven't set off again.** It's never below zero, or
+  above nine.
+- **Nobody changes place except by a crossing.** It starts where they stood, uses one of the castle's doors
+  or bridges, and takes at least a second at a stroll.
+- **Everyone who's crossing has exactly one figure,** and someone who's standing in a tower has none until
+  the roofs lift. That a figure can be seen is only tested.
+- **The bus doesn't come until every crossing is over.**
+
+Your answer:
+
+- **An answer says just what's on the sheet.** A blank is never taken for a zero, and writing or rubbing out
+  a count changes no other row.
+- **A full sheet is refused exactly when it has more people than the group.** The true final count always
+  fits the sheet, and is marked right.
+- **A go takes one final answer, and only once its clock has run out.** Until then, the roofs stay down and
+  the clock can't be wound.
+- **The clock moves at most a fifth of a second of the visit at a time,** however long the browser stalls.
+  That it runs at the pace you chose is only tested.
+
+Slips:
+
+- **A slip is listed for a wrong count exactly when it alone takes your previous count to that one.** The
+  first count is reckoned from empty towers. Slips come in order, with each crossing at most once.
+- **No slip is listed for a true count,** or for a stretch that you counted correctly.
+- **The slips found for the verdict's top line are exactly the listed ones that alone give your final answer.**
+  They're in order, and a right answer has none.
+
+Radio checks:
+
+- **There are two, after a third and two thirds of the crossings.** The same people walk the same ways in
+  the same order as without them, and take as long. That making them wait breaks none of the tourists' rules
+  is checked each time a visit is made.
+- **At a check, every earlier crossing is over,** and the next doesn't start for a second at a stroll. That it's
+  at least half a second at any pace, and that the check comes as soon as it can, are only tested.
+- **The clock waits at a check until you give a count.** Your counts are kept from the page until the final
+  answer, and the replay doesn't stop for them.
+- **The stretches cover the whole visit,** each from the count before it. One is right exactly when its closing
+  count is true. Otherwise it's carried exactly when counting it correctly gives that count.
+
+Stars:
+
+- **Recording stars never lowers a day's best,** or changes another day's.
+- **Stars are recorded only after an answer has been taken and one has been marked right,** and only giving
+  an answer changes the saved stars. This relies on Stet's experimental model of a page. That those are the
+  same answer, and that the right day gets the right number of stars, is only tested.
 
 ### Only tested
 
