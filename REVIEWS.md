@@ -48,3 +48,42 @@ README.md gives these as limits or rules, and each did as it says. They use `/?d
    brought a new group. Only a link's group can be brought back.
 5. **A link's group earns stars after its answer has been seen.** Answer wrongly, reload, choose Dash and give the
    2 0 3 that was shown. That saves three stars.
+
+## 2027-01-09, a second review, at cedb84e
+
+I looked where the review above didn't, and found no new bug. The code hasn't changed since, so its bug and
+its five questions are still open.
+
+### What I tried
+
+All but the first were on the built site in Chromium, with touch emulated.
+
+- **Every visit that the page deals, with radio checks:** a million for each day. None panicked, and each had
+  its day's crossings, its largest party and someone coming out, and never too many parties at once. README.md
+  says that sight was checked with checks for only the first 100,000. So I tried the tightest way, Sunday's
+  path to Sun, in the other 900,000. In the tests' model, every walker on it was in plain sight for half a second.
+- **The real clock,** not sped up. The three paces ran at 1.00, 1.35 and 1.70.
+- **About 2,200 random presses, scrolls and changes of window,** among 11 shapes. The castle was in view whenever
+  the visit or a replay played, the sheet's sum matched its tiles, no roof lifted early, and nothing threw.
+- **A double click or tap on "Lift the roofs",** also where "Another group, with radio checks" comes up under
+  the pointer. The verdict stayed.
+- **Arrow keys and Space on the sheet,** and P, J, K and digits with the focus on a pace, a switch, the slider
+  or nothing.
+- **A browser that refuses the clipboard, or any storage.** The page shows the link, or says that it couldn't save.
+- **Dark mode, a 24-pixel default font, a window 280 high,** and spelled-out crossings on five upright phones.
+
+### For the owner to decide
+
+Nothing rules out the first two, and the player can get round each.
+
+6. **On an upright phone, spelled-out crossings can be below the screen.** Open `/?day=sunday&group=77`, turn on
+   "Spell out each crossing in words", go back to the top of the page and tap "Let them in". At 360 by 640,
+   crossings 4, 6, 12 and 16 are never spelled out in sight, and at 375 by 553 none is. Choosing a day leaves
+   the page at the top like that. Scrolling down shows all three rows, with the castle still in view. But with
+   `&radio=on` at 375 by 553, each check undoes that scroll, and crossings 12 and 16 were hidden again. Should
+   the three rows always be in sight, as they are at 640 by 360?
+7. **"Your changes couldn't be saved on this device." covers "Let them in",** at 360 by 640 and 640 by 360. Win
+   a go while the storage is full, and press "Another group". The notice has a Dismiss button. Unlike "Link
+   copied", it stays while the tourists walk, and at 640 by 360 it lies over the foot of the lawn.
+8. **The clipboard doesn't narrow on a large phone on its side,** such as 915 by 412, though README.md's limits
+   say that it does on a phone. The castle is wide there anyway, so perhaps only the sentence should change.
