@@ -1,5 +1,5 @@
-import test_tabs { BrowserTab, css, wait }
-import ../helpers { answer_known_group, answer_with_checks }
+import test_tabs { BrowserTab, css, open_tab, wait }
+import ../helpers { answer_known_group, answer_with_checks, give_counts, watch_to_the_first_check }
 
 with test_tabs
 
@@ -108,17 +108,38 @@ test "a listed slip is named and counted only if it alone gives the final answer
     ("0 0 2", "0 1 0", "1 1 2", 3, "No single slip explains your answer."),
     // Crossing 11 would give this answer only from the wrong count at check 2.
     ("0 0 2", "0 1 0", "2 0 2", 3, "No single slip explains your answer."),
-    // Rose is put right and then goes wrong in the same way, so either stretch's slips give it.
-    (
-      "0 0 2",
-      "1 1 0",
-      "1 0 3",
-      4,
-      "Counting crossing 1 as 1 tourist would explain your answer. So would 3 others.",
-    ),
   )
   tab = answer_with_checks(first, second, last)
   expect tab.count(css(".suspect")) == listed and top_line(tab) == line
+}
+
+test "the top line neither names nor counts a slip that was put right, though its stretch lists it" {
+  // Rose is put right by check 2, and then goes wrong in the same way.
+  tab = answer_with_checks("0 0 2", "1 1 0", "1 0 3")
+  expect top_line(tab)
+    == "Counting crossing 8 as 1 tourist would explain your answer. So would 1 other."
+  expect tab.texts(css("#stretch-1 .suspect strong"))
+    == ["Did you count crossing 1 as 1 tourist?", "Did you miss crossing 2?"]
+  expect tab.texts(css("#stretch-3 .suspect strong"))
+    == ["Did you count crossing 8 as 1 tourist?", "Did you miss crossing 9?"]
+  expect tab.count(css(".suspect")) == 4
+
+  tab.click(css(".culprit"))
+  expect tab.is_visible("Crossing 8: 2 tourists into Rose")
+}
+
+test "a slip from before the checks is named if neither was right" {
+  expect top_line(answer_with_checks("0 0 2", "0 1 0", "1 0 3"))
+    == "Counting crossing 1 as 1 tourist would explain your answer. So would 1 other."
+}
+
+test "if the only slips that give the answer were put right, the top line names none" {
+  tab = open_tab("/?day=sunday&group=77&radio=on")
+  watch_to_the_first_check(tab)
+  give_counts(tab, "1 0 4 0", "3 5 0 0", "2 0 0 3")
+  expect top_line(tab) == "No single slip explains your answer." and tab.count(css("h2 + p")) == 1
+  expect tab.texts(css("#stretch-1 .suspect strong"))
+    == ["Did you count crossing 2 backward?", "Did you count crossing 5 backward?"]
 }
 
 test "with no slip to name, the top line can't be pressed" {
