@@ -7,7 +7,7 @@ import ../words
 
 // The line under the verdict's heading.
 pub view Culprit(said: Answer) {
-  live found = explain_answer(game.outing, said, game.suspects)
+  live found = explain_answer(game.outing, said, game.stretches, game.suspects)
   live others = @found.size - 1
 
   if @found.first() is some(slip) {

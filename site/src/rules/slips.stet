@@ -49,14 +49,21 @@ pub fn explain(visit: Visit, part: Stretch) -> Finding {
 
 // Those of the `listed` slips that explain the final answer, earliest first. A slip that explains
 // its own stretch may account for only part of the final error, or have been put right since.
-pub fn explain_answer(visit: Visit, said: Answer, listed: [Slip]) -> List<Slip> {
+pub fn explain_answer(visit: Visit, said: Answer, parts: [Stretch], listed: [Slip]) -> List<Slip> {
+  require parts.all(part => part.end <= visit.crossings.size)
   claim every slip in result {
     listed.has(slip) and leads_to(visit, whole_go(visit, said), slip)
   }
 
+  // Nobody is sent to study a crossing after which they gave a true count.
+  claim every slip in result { not was_right_after(visit, parts, slip.index) }
+
   claim if not said.is_right(visit) {
     every slip in listed {
-      if leads_to(visit, whole_go(visit, said), slip) { result.has(slip) }
+      if leads_to(visit, whole_go(visit, said), slip)
+          and not was_right_after(visit, parts, slip.index) {
+        result.has(slip)
+      }
     }
   }
 
@@ -137,6 +144,15 @@ fn accounts_for(visit: Visit, part: Stretch, slip: Slip) -> Bool {
     error = if place == crossing.to { extra } else if place == crossing.from { -extra } else { 0 }
     part.new_error(visit, place) == error
   })
+}
+
+// Whether any count that was given after this crossing was the true one.
+spec fn was_right_after(visit: Visit, parts: [Stretch], index: Int) -> Bool {
+  any part in parts {
+    index < part.end <= visit.crossings.size and every place: Place {
+      part.closing.at(place) == tally(visit.group, visit.crossings[..part.end], place)
+    }
+  }
 }
 
 spec fn is_counted_correctly(visit: Visit, part: Stretch) -> Bool {

@@ -65,9 +65,11 @@ test "only a listed slip that accounts for the whole error explains an answer" {
   said = Answer.of(10, [4, 2, 1, 0]) else panic("that's more than the group")
   (early, late) = (Slip { index: 1, kind: :missed }, Slip { index: 4, kind: :missed })
   beside_the_point = [Slip { index: 2, kind: :missed }, Slip { index: 3, kind: :missed }]
-  expect explain_answer(sample(), said, [late, beside_the_point[0], early, late]) == [early, late]
-  expect explain_answer(sample(), said, beside_the_point) == []
-  expect explain_answer(sample(), said, []) == []
+  parts = stretch.stretches(Schedule.without_checks(sample()), [said])
+  expect explain_answer(sample(), said, parts, [late, beside_the_point[0], early, late])
+    == [early, late]
+  expect explain_answer(sample(), said, parts, beside_the_point) == []
+  expect explain_answer(sample(), said, parts, []) == []
 }
 
 test "a crossing that explains only part of the error isn't offered" {
@@ -138,10 +140,11 @@ test "a player who makes one slip in any stretch is offered it there, and blamed
   }
 }
 
-test "the slips that explain an answer are the listed ones that give it when counting from the start" (
+test "the slips that explain an answer are the listed ones that give it, with no true count since" (
   day: Day,
   seed: u32,
   mistakes: [(u8, SlipKind?); 3],
+  recovers: Bool,
 ) {
   timetable = Schedule.with_checks(planner.plan(day, seed))
   outing = timetable.visit
@@ -158,10 +161,20 @@ test "the slips that explain an answer are the listed ones that give it when cou
     counts.push(as_answer(outing, heads) else previous)
   }
 
+  truths = ends[1..].map(end => {
+    so_far = Stretch { first: 0, end, previous: empty, closing: empty }
+    as_answer(outing, count_on(outing, so_far, none)) else panic("the truth fits the sheet")
+  })
+
+  // Or they're right at the second check, whatever they say before and after it.
+  if recovers { counts[1] = truths[1] }
+
   said = counts[2]
-  listed = stretch.stretches(timetable, counts).flat_map(part => explain(outing, part).slips())
+  parts = stretch.stretches(timetable, counts)
+  listed = parts.flat_map(part => explain(outing, part).slips())
   whole = Stretch { first: 0, end: day.crossings, previous: empty, closing: said }
-  expect explain_answer(outing, said, listed) == listed.filter(
+  expect explain_answer(outing, said, parts, listed) == listed.filter(
     slip => count_on(outing, whole, slip) == Place.all.map(place => said.at(place))
+      and [0, 1].all(check => slip.index >= ends[check + 1] or counts[check] != truths[check])
   )
 }
