@@ -41,6 +41,8 @@ final count has no such line.
 
 - **It names a slip that the verdict lists, and that alone gives your final answer.** With radio checks, a
   slip that explains its stretch but only part of the final error, or none of it, isn't named or counted.
+- **Nor is a slip from before a check that was right,** even if a later one left the same error. Its stretch
+  still lists it.
 - **Of several, it names the earliest,** and says how many others would do. Pressing it plays that crossing.
 - **With none to name,** it's plain text: "No single slip explains your answer."
 - **It's in sight without scrolling** when the verdict appears, at 1280 by 800, 360 by 640 and 640 by 360.
@@ -71,9 +73,8 @@ final count has no such line.
 - **The chart and the shields can differ.** The chart counts whole crossings in the order that they start,
   and the shields count an instant, at which another party may have set off. A party counts as outdoors
   until its last member stops.
-- **The verdict's top line asks only whether a listed slip gives your final answer.** So if a slip was put right
-  by a check, and a later one left the same error, it names the earlier. And it says that no single slip
-  explains your answer when one would, but your counts at the checks have kept it off the lists.
+- **The verdict's top line goes by your checks too.** So it says that no single slip explains your answer when
+  one would, but your counts at the checks have kept it off the lists, or show that it was put right.
 - **A link's group earns stars even after its answer has been seen.**
 - **A reload, or a press on a day, ends a go** without asking. Only the stars are saved.
 - **A walker may be in plain sight for as little as 0.3 s,** which is enough at any pace.
@@ -120,8 +121,8 @@ Slips:
 - **A slip is listed for a wrong count exactly when it alone takes your previous count to that one.** The
   first count is reckoned from empty towers. Slips come in order, with each crossing at most once.
 - **No slip is listed for a true count,** or for a stretch that you counted correctly.
-- **The slips found for the verdict's top line are exactly the listed ones that alone give your final answer.**
-  They're in order, and a right answer has none.
+- **The slips found for the verdict's top line are exactly the listed ones that alone give your final answer,
+  and after which no check was right.** They're in order, and a right answer has none.
 
 Radio checks:
 

@@ -80,7 +80,14 @@ pub fn explain_answer(visit: Visit, said: Answer, parts: [Stretch], listed: [Sli
     }
   }
 
-  fitting.filter(slip => listed.has(slip))
+  fitting.filter(slip => listed.has(slip) and not is_put_right(visit, parts, slip))
+}
+
+fn is_put_right(visit: Visit, parts: [Stretch], slip: Slip) -> Bool {
+  require parts.all(part => part.end <= visit.crossings.size)
+  claim result == was_right_after(visit, parts, slip.index)
+
+  parts.any(part => slip.index < part.end and part.is_right(visit))
 }
 
 fn whole_go(visit: Visit, said: Answer) -> Stretch {
