@@ -1,6 +1,6 @@
 // What the player needs next is on the screen, and isn't behind anything that stays put while the
 // page scrolls.
-import test_tabs { BoundingBox, BrowserTab, css, open_blank_tab, open_tab }
+import test_tabs { BoundingBox, BrowserTab, css, open_blank_tab, open_tab, wait }
 import ./helpers {
   answer_with_checks, at_sundays_question, encloses, give_counts, known_group,
   known_group_with_checks, type_keys, watch_to_the_end, watch_to_the_first_check, window_box,
@@ -73,6 +73,54 @@ fn open_at(width: Int, height: Int, address: Str) -> BrowserTab {
   tab.resize(width, height)
   tab.visit(address)
   tab
+}
+
+test "on an upright phone, every crossing is spelled out in sight, from the top of the page" {
+  set_time_limit(120s)
+  (width, height, radio) = each((360, 640, "off"), (320, 568, "off"), (375, 553, "on"))
+  tab = open_at(width, height, "/?day=sunday&group=77&radio={radio}")
+  tab.set_frame_rate(5)
+  tab.click("Spell out each crossing in words")
+  tab.scroll_by(css(".stage"), 0.0, -2000.0)
+  tab.click("Let them in")
+  var seen = read_to_the_next_sheet(tab, width, height)
+  if radio == "on" {
+    for counts in ["1 0 4 2", "3 5 0 0"] {
+      type_keys(tab, "{counts} enter")
+      seen += read_to_the_next_sheet(tab, width, height)
+    }
+  }
+
+  expect seen == 18 and tab.is_visible("Is everyone back aboard?")
+}
+
+// Returns how many crossings were spelled out.
+fn read_to_the_next_sheet(tab: BrowserTab, width: Int, height: Int) -> Int {
+  var seen = 0, before = List<Text>()
+  while tab.count(css("#question")) == 0 {
+    rows = tab.texts(css(".call-outs p"))
+    if rows != before { expect_words_in_sight(tab, width, height) }
+    for row in rows {
+      if before.find(row) is some(at) { _ = before.remove(at) } else { seen += 1 }
+    }
+
+    before = rows
+    wait(400ms)
+  }
+
+  seen
+}
+
+// The castle has the size that it has at a sheet, and Pause and the words are beneath it.
+fn expect_words_in_sight(tab: BrowserTab, width: Int, height: Int) {
+  (window, stage) = (window_box(width, height), tab.bounding_box(css(".stage")))
+  expect encloses(window, stage) and stage.width >= F64(width)
+  expect stage.height >= min(F64(width) * 5.0 / 7.0, F64(height) * 0.48) - 0.25
+  for part in tab.bounding_boxes(css(".paper button, .call-outs, .call-outs p")) {
+    expect encloses(window, part) and not stage.overlaps(part)
+  }
+
+  expect not tab.overflows_horizontally(css(".call-outs"))
 }
 
 test "on a laptop, a slip in the third stretch is named in sight" {
