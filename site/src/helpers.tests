@@ -22,6 +22,11 @@ pub fn type_keys(tab: BrowserTab, keys: Str) {
   for key in keys.split(' ') { tab.press(key) }
 }
 
+pub fn scroll_from_the_top(tab: BrowserTab, distance: F64) {
+  tab.scroll_by(css(".stage"), 0.0, -2000.0)
+  tab.scroll_by(css(".stage"), 0.0, distance)
+}
+
 // The visit's time, while it's being watched.
 pub fn clock(tab: BrowserTab) -> Int {
   (tab.attribute(css("progress"), "value") else "").to_int() else panic("there's no clock")

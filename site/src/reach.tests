@@ -3,8 +3,8 @@
 import test_tabs { BoundingBox, BrowserTab, css, open_blank_tab, open_tab, wait }
 import ./helpers {
   answer_with_checks, at_sundays_question, encloses, give_counts, known_group,
-  known_group_with_checks, type_keys, watch_to_the_end, watch_to_the_first_check, window_box,
-  window_shapes,
+  known_group_with_checks, scroll_from_the_top, type_keys, wait_for_check, watch_to_the_end,
+  watch_to_the_first_check, window_box, window_shapes,
 }
 
 with test_tabs
@@ -81,7 +81,7 @@ test "on an upright phone, every crossing is spelled out in sight, from the top 
   tab = open_at(width, height, "/?day=sunday&group=77&radio={radio}")
   tab.set_frame_rate(5)
   tab.click("Spell out each crossing in words")
-  tab.scroll_by(css(".stage"), 0.0, -2000.0)
+  scroll_from_the_top(tab, 0.0)
   tab.click("Let them in")
   var seen = read_to_the_next_sheet(tab, width, height)
   if radio == "on" {
@@ -92,6 +92,38 @@ test "on an upright phone, every crossing is spelled out in sight, from the top 
   }
 
   expect seen == 18 and tab.is_visible("Is everyone back aboard?")
+}
+
+// The heights are the least, and those round which the layout or the castle's size changes. There's
+// always room for three rows of words, so one look does for the whole stretch.
+test "in any upright window, the words are in sight wherever the briefing or a check was scrolled" {
+  set_time_limit(5m)
+  width = each(320, 390, 553, 768)
+  tab = open_blank_tab()
+  if each(true, false) { tab.add_touch_screen() }
+  tab.visit("/?day=monday&group=2&radio=on")
+  tab.set_frame_rate(5)
+  tab.click("Spell out each crossing in words")
+  for height in [553, 640, 768, 899, 900, 1200].filter(height => height >= width) {
+    tab.resize(width, height)
+    for distance in [0.0, 150.0, 2000.0] {
+      tab.click("Monday")
+      scroll_from_the_top(tab, distance)
+      tab.press("p")
+      expect_words_in_sight(tab, width, height)
+      tab.press("p")
+      expect_words_in_sight(tab, width, height)
+    }
+
+    tab.press("p")
+    for check, distance in [0.0, 2000.0] {
+      wait_for_check(tab, check + 1)
+      type_keys(tab, "0 0")
+      scroll_from_the_top(tab, distance)
+      tab.press("enter")
+      expect_words_in_sight(tab, width, height)
+    }
+  }
 }
 
 // Returns how many crossings were spelled out.
