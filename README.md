@@ -26,6 +26,8 @@ Sunday has four towers, and up to three clumps on the move at once. Each go brin
   crossing.
 - **A perfect count** earns one, two or three stars, by its pace. Each day's best is kept in your
   browser. Every day is open from the start, and pausing or having the crossings spelled out costs nothing.
+- **Spelled-out crossings** are in sight without scrolling while the tourists walk, with Pause and the whole
+  castle, in any upright window of at least 320 by 553. Under 900 high, the clipboard closes up to make room.
 - **Dare a friend** copies a link to the same group. It has `radio=on` exactly when the go had checks.
   Its notice, "Link copied", keeps clear of **Let them in**.
 - **Keys:** P starts and pauses, J and K step through a replay, and ? opens the help.
@@ -80,6 +82,8 @@ final count has no such line.
 - **A walker may be in plain sight for as little as 0.3 s,** which is enough at any pace.
 - **On a phone on its side,** the clipboard narrows to Pause and any spelled-out crossings while the tourists
   walk. At 640 by 360, that draws Sunday's castle at least half as wide again as it is beside a sheet.
+- **Spelled-out crossings may need scrolling** in an upright window that's smaller than 320 by 553, in one on
+  its side that's under 640 wide, or with enlarged text.
 - **In an upright window, or one up to 740 high,** notices come at the top left, and are hidden while the
   tourists walk. They cover the title, or the top of the picture if the page has been scrolled.
 - **In a window under 640 wide, the castle stays small.** The clipboard is beneath it there, even on a phone
@@ -177,6 +181,8 @@ These are only tested too:
   starts blank, and that no count, lifted roof or bus shows at a check. (radio.tests)
 - That at 640 by 360, Sunday's castle is half as wide again while the tourists walk, with Pause and three
   spelled-out crossings in sight.
+- That in upright windows from 320 by 553 to 768 by 1200, the spelled-out crossings, Pause and the castle are
+  in sight, however the page was scrolled at the start or at a check. (reach.tests)
 - That one "Link copied" notice is clear of "Let them in", on phones, on a tablet and in short laptop windows.
 - The radio switch, pausing, hidden tabs, keys, double clicks, links and saved stars.
 

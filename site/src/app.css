@@ -139,3 +139,13 @@ main { display: flex; flex-direction: column; gap: 12px; padding-bottom: 12px }
   .watching .paper { gap: 8px; padding: 8px 6px 6px }
   .watching .dateline { display: none }
 }
+
+/* In an upright window, Pause and the spelled-out crossings fit under the castle and the masthead. What
+   follows them is shorter than the masthead, so the page can't scroll far enough to put them behind the castle. */
+@media (orientation: portrait) and (max-height: 899px) {
+  .spelling-out { gap: 0; padding-bottom: 4px }
+  .spelling-out .clipboard { padding: 10px 4px 4px; border-radius: 10px }
+  .spelling-out .clipboard::before { inset-inline: calc(50% - 28px); height: 18px }
+  .spelling-out .paper { display: grid; grid-template-columns: minmax(0, 1fr) auto; gap: 0 8px; padding: 10px 8px 8px }
+  .spelling-out .dateline { display: none }
+}

@@ -23,6 +23,8 @@ claim before Progress.record { Round.submit returned true and Answer.is_right re
 claim never uses Storage.set except [game.submit]
 
 view Page() {
+  live is_watching = game.round.phase == :watching
+
   <div class="app" on.keydown={commands.hear_key(event)}>
     <header class="masthead">
       <h1>"Is Everyone Back Aboard?"</h1>
@@ -31,7 +33,7 @@ view Page() {
         <Icon name={icons.circle_question_mark}/>
       </button>
     </header>
-    <main class.watching={game.round.phase == :watching}>
+    <main class.watching={@is_watching} class.spelling-out={@is_watching and game.calls_out}>
       <Stage/>
       <Clipboard/>
       if game.round.are_roofs_lifted() { <Replay/> }

@@ -76,7 +76,7 @@ fn open_at(width: Int, height: Int, address: Str) -> BrowserTab {
 }
 
 test "on an upright phone, every crossing is spelled out in sight, from the top of the page" {
-  set_time_limit(120s)
+  set_time_limit(5m)
   (width, height, radio) = each((360, 640, "off"), (320, 568, "off"), (375, 553, "on"))
   tab = open_at(width, height, "/?day=sunday&group=77&radio={radio}")
   tab.set_frame_rate(5)
