@@ -1,4 +1,4 @@
-import test_tabs { css, open_tab, wait }
+import test_tabs { BrowserTab, css, open_blank_tab, open_tab, wait }
 import ../helpers {
   answer_known_group, answer_with_checks, encloses, type_keys, watch_to_the_end, window_box,
 }
@@ -64,6 +64,39 @@ test "the notice is clear of every day's start, wherever the window puts that" {
     expect tab.is_visible(css(".toast"))
     expect not tab.bounding_box(css(".toast")).overlaps(tab.bounding_box("Let them in"))
   }
+}
+
+fn expect_start_to_be_clear(tab: BrowserTab) {
+  start = tab.bounding_box("Let them in")
+  for notice in tab.bounding_boxes(css(".toast")) { expect not notice.overlaps(start) }
+}
+
+test "on a tablet on its side, the notice is clear of the start, and a tap there starts the go" {
+  set_time_limit(120s)
+  (width, height) = each((1133, 744), (1024, 768))
+  tab = open_blank_tab()
+  tab.add_touch_screen()
+  tab.resize(width, height)
+  tab.visit(helpers.known_group)
+  watch_to_the_end(tab)
+  type_keys(tab, "2 0 3 enter")
+  tab.tap("Dare a friend with this group")
+  tab.tap("Another group")
+  wait(1s)
+  expect tab.is_visible("Link copied. Your friend will see the very same crossings.")
+  expect_start_to_be_clear(tab)
+  tab.tap("Let them in")
+  expect tab.is_visible("Keep counting…")
+}
+
+test "on a laptop, the start is clear after the link is copied three times" {
+  set_time_limit(120s)
+  tab = answer_known_group("2 0 3")
+  tab.resize(1280, each(741, 800))
+  for _ in 0..3 { tab.click("Dare a friend with this group") }
+  tab.click("Another group")
+  wait(1s)
+  expect_start_to_be_clear(tab)
 }
 
 test "a damaged link still gives a game" {
