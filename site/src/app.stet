@@ -5,6 +5,7 @@ import ./game
 import ./help { Help }
 import ./panels/briefing { Briefing }
 import ./panels/question { Question }
+import ./panels/sharing { BrowserCopier, Copier }
 import ./panels/stars { StarRow }
 import ./panels/verdict { Verdict }
 import ./panels/watching { Watching }
@@ -15,6 +16,8 @@ import ./scene/scene { Scene }
 import ./tour/progress { Progress }
 import ./tour/week { Day }
 import ./words
+
+with Copier = BrowserCopier {}
 
 // Whatever is pressed, stars are recorded only for an answer that the round took, and that's right.
 claim before Progress.record { Round.submit returned true and Answer.is_right returned true }

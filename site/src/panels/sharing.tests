@@ -1,6 +1,7 @@
 import test_tabs { BrowserTab, css, open_blank_tab, open_tab, wait }
 import ../helpers {
-  answer_known_group, answer_with_checks, encloses, type_keys, watch_to_the_end, window_box,
+  answer_known_group, answer_with_checks, encloses, scroll_from_the_top, type_keys,
+  watch_to_the_end, window_box,
 }
 import ../tour/week { Day }
 
@@ -97,6 +98,47 @@ test "on a laptop, the start is clear after the link is copied three times" {
   tab.click("Another group")
   wait(1s)
   expect_start_to_be_clear(tab)
+}
+
+type FakeCopier { is_willing: Bool }
+
+FakeCopier is Copier {
+  fn write(self, _text: Str) -> Copier.write {
+    if @is_willing { :copied } else { :refused }
+  }
+}
+
+// A grid of shapes, with the sizes round which the layout changes.
+fn many_windows() -> List<(Int, Int)> {
+  [320, 568, 639, 640, 900, 1133, 1920].flat_map(
+    width => [180, 320, 560, 741, 800, 1200].map(height => (width, height))
+  )
+}
+
+test "in any window, however often the link is copied or refused, no notice is over the start or the walk"
+    with Copier = FakeCopier { is_willing: each(true, false) } {
+  set_time_limit(5m)
+  tab = open_blank_tab()
+  if each(true, false) { tab.add_touch_screen() }
+  tab.visit(helpers.known_group)
+  watch_to_the_end(tab)
+  type_keys(tab, "2 0 3 enter")
+  for _ in 0..8 { tab.press_in("Dare a friend with this group", "enter") }
+  tab.press_in("Another group", "enter")
+  wait(1s)
+  for (width, height) in many_windows() {
+    tab.resize(width, height)
+    for distance in [0.0, 2000.0] {
+      scroll_from_the_top(tab, distance)
+      expect_start_to_be_clear(tab)
+    }
+  }
+
+  tab.press("p")
+  for (width, height) in many_windows() {
+    tab.resize(width, height)
+    expect tab.is_visible("Keep counting…") and not tab.is_visible(css(".toast"))
+  }
 }
 
 test "a damaged link still gives a game" {
