@@ -29,7 +29,8 @@ Sunday has four towers, and up to three clumps on the move at once. Each go brin
 - **Spelled-out crossings** are in sight without scrolling while the tourists walk, with Pause and the whole
   castle, in any upright window of at least 320 by 553. Under 900 high, the clipboard closes up to make room.
 - **Dare a friend** copies a link to the same group. It has `radio=on` exactly when the go had checks.
-  Its notice, "Link copied", keeps clear of **Let them in**.
+  A notice says "Link copied", or shows the link if the browser wouldn't copy it. Each replaces the last.
+- **No notice covers any of "Let them in",** in any window, or any of the picture while the tourists walk.
 - **Keys:** P starts and pauses, J and K step through a replay, and ? opens the help.
 
 ### Slips
@@ -84,8 +85,8 @@ final count has no such line.
   walk. At 640 by 360, that draws Sunday's castle at least half as wide again as it is beside a sheet.
 - **Spelled-out crossings may need scrolling** in an upright window that's smaller than 320 by 553, in one on
   its side that's under 640 wide, or with enlarged text.
-- **In an upright window, or one up to 740 high,** notices come at the top left, and are hidden while the
-  tourists walk. They cover the title, or the top of the picture if the page has been scrolled.
+- **A link's notice comes at the top left,** and is hidden while the tourists walk. At other times, the replay
+  included, it covers the title, and may cover that corner of the picture.
 - **In a window under 640 wide, the castle stays small.** The clipboard is beneath it there, even on a phone
   on its side, and the picture takes less than half the window's height.
 
@@ -183,7 +184,8 @@ These are only tested too:
   spelled-out crossings in sight.
 - That in upright windows from 320 by 553 to 768 by 1200, the spelled-out crossings, Pause and the castle are
   in sight, however the page was scrolled at the start or at a check. (reach.tests)
-- That one "Link copied" notice is clear of "Let them in", on phones, on a tablet and in short laptop windows.
+- That after eight copies of a link, or eight refusals, the notice is clear of "Let them in" and hidden while the
+  tourists walk. That's in 42 windows from 320 by 180 to 1920 by 1200, by mouse and by touch. (panels/sharing.tests)
 - The radio switch, pausing, hidden tabs, keys, double clicks, links and saved stars.
 
 ### Checked as it runs

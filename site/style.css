@@ -71,9 +71,9 @@ html { scroll-padding-top: calc(min(72vw, 48dvh) + 48px) }
   .paper > :has(~ .actions), .paper > :has(~ .actions) button { scroll-margin-bottom: 62px }
 }
 
-/* In an upright or a short window, a notice in its usual corner would cover the clipboard's button. So
-   it goes over the title, and gets out of the way of the walkers. */
-@media (orientation: portrait), (max-height: 740px) {
-  .toasts { --toasts-inset: 4px auto auto 4px; width: 220px; font-size: 0.8rem }
-  .app:has(main.watching) .toast { visibility: hidden }
-}
+/* The clipboard is always under the castle or to its right, so a notice at the top left is clear of it as
+   long as it's no taller than the castle. It gets out of the way of the walkers. */
+.toasts { --toasts-inset: 4px auto auto 4px; width: 220px; font-size: 0.8rem }
+.toast { max-height: calc(48dvh - 4px); margin: 0; overflow-y: auto; align-items: safe center }
+.toast > :is(button:empty, kbd) { display: none }
+.app:has(main.watching) .toast { visibility: hidden }

@@ -30,8 +30,16 @@ action copy_link() {
   radio = if game.has_checks { "&radio=on" } else { "" }
   link = "{page_address}?day={game.day.name}&group={game.seed}{radio}"
   if await Copier.write(link) == :copied {
-    toasts.show("Link copied. Your friend will see the very same crossings.", kind: :success)
+    notify("Link copied. Your friend will see the very same crossings.", :success, 5s)
   } else {
-    toasts.show("This browser wouldn’t copy the link, which is {link}", kind: :error, duration: 0s)
+    notify("This browser wouldn’t copy the link, which is {link}", :error, 0s)
   }
+}
+
+// Each notice replaces the last, so they never pile up. Only a toast that has a button goes when
+// its caller is stopped, so this has a blank one, which style.css hides.
+action notify(text: Text, kind: toasts.Kind, duration: Duration) {
+  restart if running
+
+  _ = await toasts.show_with_button(text, "", kind: kind, duration: duration)
 }

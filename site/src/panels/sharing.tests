@@ -108,6 +108,30 @@ FakeCopier is Copier {
   }
 }
 
+test "each notice replaces the last, and goes after five seconds" {
+  tab = answer_known_group("2 0 3")
+  for _ in 0..3 {
+    tab.click("Dare a friend with this group")
+    wait(4s)
+    expect tab.count(css(".toast")) == 1
+  }
+
+  wait(2s)
+  expect tab.count(css(".toast")) == 0
+}
+
+test "a link that couldn't be copied is shown until it's dismissed, once"
+    with Copier = FakeCopier { is_willing: false } {
+  tab = answer_known_group("2 0 3")
+  for _ in 0..3 { tab.click("Dare a friend with this group") }
+  wait(1m)
+  expect tab.has_text(css(".toast"), "This browser wouldn’t copy the link, which is http")
+  expect tab.has_text(css(".toast"), "/?day=thursday&group=1")
+  expect not tab.is_visible(css(".toast > :not(span, .toast-dismiss)"))
+  tab.click("Dismiss")
+  expect tab.count(css(".toast")) == 0
+}
+
 // A grid of shapes, with the sizes round which the layout changes.
 fn many_windows() -> List<(Int, Int)> {
   [320, 568, 639, 640, 900, 1133, 1920].flat_map(
