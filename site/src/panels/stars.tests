@@ -1,5 +1,7 @@
 import test_tabs { BrowserTab, css, open_blank_tab, open_tab }
-import ../helpers { answer_known_group, known_group, type_keys, watch_to_the_end }
+import ../helpers {
+  answer_known_group, encloses, known_group, type_keys, watch_to_the_end, window_box,
+}
 
 with test_tabs
 
@@ -64,4 +66,23 @@ test "two tabs that are open together keep each other's stars" {
   type_keys(second, "2 0 3 enter")
   type_keys(first, "2 0 3 enter")
   expect week(first) == "0003000" and week(second) == "0003000"
+}
+
+test "with the storage full, the verdict says so in sight, and that keeps off the next go" {
+  set_time_limit(120s)
+  (width, height) = each((640, 360), (360, 640))
+  tab = open_blank_tab()
+  tab.resize(width, height)
+  tab.set_storage_full(true)
+  win_thursday(tab, "Stroll")
+  warning = css("[role=alert]")
+  expect tab.has_text(warning, "be saved on this device.")
+  expect encloses(window_box(width, height), tab.bounding_box(warning))
+
+  tab.press_in("Another group", "enter")
+  expect not tab.is_visible(warning)
+    or not tab.bounding_box(warning).overlaps(tab.bounding_box("Let them in"))
+  tab.click("Let them in")
+  expect not tab.is_visible(warning)
+    or not tab.bounding_box(warning).overlaps(tab.bounding_box(css(".stage")))
 }
