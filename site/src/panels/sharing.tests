@@ -67,9 +67,12 @@ test "the notice is clear of every day's start, wherever the window puts that" {
   }
 }
 
+// Toasts, Stet's own notices, and whatever else floats over the page or warns of something.
+const any_notice = "[popover] > *, [role=alert]"
+
 fn expect_start_to_be_clear(tab: BrowserTab) {
   start = tab.bounding_box("Let them in")
-  for notice in tab.bounding_boxes(css(".toast")) { expect not notice.overlaps(start) }
+  for notice in tab.bounding_boxes(css(any_notice)) { expect not notice.overlaps(start) }
 }
 
 test "on a tablet on its side, the notice is clear of the start, and a tap there starts the go" {
@@ -139,11 +142,12 @@ fn many_windows() -> List<(Int, Int)> {
   )
 }
 
-test "in any window, however often the link is copied or refused, no notice is over the start or the walk"
+test "in any window, after a failed save and however many links, copied or refused, no notice is over the start or the walk"
     with Copier = FakeCopier { is_willing: each(true, false) } {
   set_time_limit(5m)
   tab = open_blank_tab()
   if each(true, false) { tab.add_touch_screen() }
+  tab.set_storage_full(true)
   tab.visit(helpers.known_group)
   watch_to_the_end(tab)
   type_keys(tab, "2 0 3 enter")
@@ -161,7 +165,7 @@ test "in any window, however often the link is copied or refused, no notice is o
   tab.press("p")
   for (width, height) in many_windows() {
     tab.resize(width, height)
-    expect tab.is_visible("Keep counting…") and not tab.is_visible(css(".toast"))
+    expect tab.is_visible("Keep counting…") and not tab.is_visible(css(any_notice))
   }
 }
 
