@@ -26,6 +26,7 @@ Sunday has four towers, and up to three clumps on the move at once. Each go brin
   crossing.
 - **A perfect count** earns one, two or three stars, by its pace. Each day's best is kept in your
   browser. Every day is open from the start, and pausing or having the crossings spelled out costs nothing.
+  If a win can't be saved, a line under that verdict's heading says so.
 - **Spelled-out crossings** are in sight without scrolling while the tourists walk, with Pause and the whole
   castle, in any upright window of at least 320 by 553. Under 900 high, the clipboard closes up to make room.
 - **Dare a friend** copies a link to the same group. It has `radio=on` exactly when the go had checks.
@@ -184,14 +185,17 @@ These are only tested too:
   spelled-out crossings in sight.
 - That in upright windows from 320 by 553 to 768 by 1200, the spelled-out crossings, Pause and the castle are
   in sight, however the page was scrolled at the start or at a check. (reach.tests)
-- That after eight copies of a link, or eight refusals, the notice is clear of "Let them in" and hidden while the
-  tourists walk. That's in 42 windows from 320 by 180 to 1920 by 1200, by mouse and by touch. (panels/sharing.tests)
+- That after a failed save and eight copies of a link, or eight refusals, no notice covers "Let them in" or shows
+  while the tourists walk. That's in 42 windows from 320 by 180 to 1920 by 1200, by mouse and by touch.
+  (panels/sharing.tests)
+- That the verdict warns of just the wins that weren't saved, and that the warning is in sight on phones.
 - The radio switch, pausing, hidden tabs, keys, double clicks, links and saved stars.
 
 ### Checked as it runs
 
 Some indexes, sums and ranges aren't proved safe, and are checked each time. If one failed, that
-handler or view would stop with an error. The claims speak only of calls that return.
+handler or view would stop with an error. Stet's notice of that comes at the foot of the window, and isn't
+kept off the button or the picture. The claims speak only of calls that return.
 
 The page has labels and announcements for screen readers, but hasn't been tried with one.
 
@@ -214,4 +218,5 @@ the crowded ones in scene/sight.tests.
 The page uses Stet's look, icons, dialog, toasts and shortcuts. It leaves extra/data_table, because the
 replay's chart is a diagram whose columns are buttons, with arrows across its rows, and has nothing to
 sort or filter. Nor does it suit a stretch's counts, which aren't records, but two fixed rows of digits that
-have to stay one above the other.
+have to stay one above the other. The warning that stars weren't saved isn't a toast, because it belongs to one
+verdict and goes with it.

@@ -18,8 +18,10 @@ const seed_count = 1_000_000
 // A crossing is shown from this many milliseconds before it starts.
 const lead_in = 400
 
-live saved = storage.slot("progress", Progress())
+// The verdict says if a save has failed. Stet's own notice would stay, and cover the next go.
+live saved = storage.slot("progress", Progress(), shows_notice: false)
 pub live earned = @saved.value
+pub live has_save_failed = @saved.has_failed
 
 // A link can name a day and a group, and turn the checks on. Anything else in it is ignored.
 pub var day = Day.from_name(router.query("day") else "") else @earned.first_unwon() else Day.sunday

@@ -1,6 +1,7 @@
 import test_tabs { BrowserTab, css, open_blank_tab, open_tab }
 import ../helpers {
-  answer_known_group, encloses, known_group, type_keys, watch_to_the_end, window_box,
+  answer_known_group, encloses, known_group, scroll_from_the_top, type_keys, watch_to_the_end,
+  window_box,
 }
 
 with test_tabs
@@ -70,19 +71,21 @@ test "two tabs that are open together keep each other's stars" {
 
 test "with the storage full, the verdict says so in sight, and that keeps off the next go" {
   set_time_limit(120s)
-  (width, height) = each((640, 360), (360, 640))
+  (width, height) = each((640, 360), (360, 640), (320, 480))
   tab = open_blank_tab()
   tab.resize(width, height)
   tab.set_storage_full(true)
-  win_thursday(tab, "Stroll")
+  tab.visit(known_group)
+  watch_to_the_end(tab)
+  type_keys(tab, "2 0 3")
+  scroll_from_the_top(tab, 0.0)
+  tab.press("enter")
   warning = css("[role=alert]")
-  expect tab.has_text(warning, "be saved on this device.")
+  expect tab.has_text(warning, "Your stars couldn’t be saved on this device.")
   expect encloses(window_box(width, height), tab.bounding_box(warning))
 
   tab.press_in("Another group", "enter")
   expect not tab.is_visible(warning)
-    or not tab.bounding_box(warning).overlaps(tab.bounding_box("Let them in"))
   tab.click("Let them in")
   expect not tab.is_visible(warning)
-    or not tab.bounding_box(warning).overlaps(tab.bounding_box(css(".stage")))
 }

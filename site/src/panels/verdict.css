@@ -17,6 +17,11 @@ strong { font: 700 1.9rem / 1.1 var(--font-heading) }
 small { font-size: 0.75rem; font-weight: 600; color: var(--right) }
 .wrong small { color: var(--wrong) }
 
+.unsaved { font-size: 0.9rem; font-weight: 700; color: var(--wrong) }
+
+/* The heading takes the focus, and brings the warning into sight with it. */
+h2:has(+ .unsaved) { scroll-margin-bottom: 60px }
+
 .reward { display: grid; justify-items: center; text-align: center }
 .reward p { margin: 0 }
 .reward :global(.stars) { font-size: 3.2rem; line-height: 1.2; color: #f0ae2b }

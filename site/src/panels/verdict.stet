@@ -21,7 +21,11 @@ pub view Verdict(said: Answer) {
   <h2 tabindex="-1" autofocus>
     if @is_perfect { "All accounted for!" } else { "{@right} of {@towers.size} towers right" }
   </h2>
-  if not @is_perfect { <Culprit said={said}/> }
+  if not @is_perfect {
+    <Culprit said={said}/>
+  } else if game.has_save_failed {
+    <p class="unsaved" role="alert">"Your stars couldn’t be saved on this device."</p>
+  }
   <p class="total">
     "{@outing.group - @aboard} still indoors and {@aboard} on the bus make {@outing.group}."
   </p>

@@ -108,3 +108,20 @@ test "a double click doesn't carry on into the next panel" {
   tab.double_click("Another group")
   expect tab.bounding_box("Let them in").overlaps(under_pointer)
 }
+
+test "the verdict warns of just the wins that weren't saved" {
+  set_time_limit(120s)
+  warning = "Your stars couldn’t be saved on this device."
+  tab = open_tab("/")
+
+  // The same stars are won twice with no room for them. Then a go is lost, and then there's room.
+  for (is_full, is_won) in [(true, true), (true, true), (true, false), (false, true)] {
+    tab.set_storage_full(is_full)
+    digits = count_by_eye(tab, :monday).map(count => "{count}").join(" ")
+    expect not tab.is_visible(warning)
+    type_keys(tab, if is_won { "{digits} enter" } else { "0 0 enter" })
+    expect tab.is_visible("All accounted for!") == is_won
+    expect tab.is_visible(warning) == (is_full and is_won)
+    expect (tab.stored(:local, "progress") is none) == is_full
+  }
+}
