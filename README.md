@@ -82,8 +82,10 @@ final count has no such line.
 - **A link's group earns stars even after its answer has been seen.**
 - **A reload, or a press on a day, ends a go** without asking. Only the stars are saved.
 - **A walker may be in plain sight for as little as 0.3 s,** which is enough at any pace.
-- **On a phone on its side,** the clipboard narrows to Pause and any spelled-out crossings while the tourists
-  walk. At 640 by 360, that draws Sunday's castle at least half as wide again as it is beside a sheet.
+- **In a window from 640 to 899 wide and up to 560 high,** such as a smaller phone on its side, the clipboard
+  narrows to Pause and any spelled-out crossings while the tourists walk. At 640 by 360, that draws Sunday's
+  castle at least half as wide again as it is beside a sheet. In a wider one, such as 915 by 412, the castle
+  is wide enough already, and the clipboard keeps its width.
 - **Spelled-out crossings may need scrolling** in an upright window that's smaller than 320 by 553, in one on
   its side that's under 640 wide, or with enlarged text.
 - **A link's notice comes at the top left,** and is hidden while the tourists walk. At other times, the replay
