@@ -1,5 +1,8 @@
 # Reviews
 
+Nothing below is still open. The bug and numbers 1, 6 and 7 have been fixed, and README.md has been corrected
+for 8. The owner has settled 2 to 5 as the game behaves.
+
 ## 2027-01-09, at 46ce2f8
 
 I played the built site in Chromium, by mouse, keys and emulated touch. I found one small bug, in the
