@@ -1,7 +1,7 @@
 import test_tabs { BrowserTab, becomes_true, css, open_blank_tab, open_tab, wait }
 import ./helpers {
-  answer_known_group, at_sundays_question, clock, encloses, give_counts, type_keys, wait_for_check,
-  watch_to_the_first_check, window_box, window_shapes,
+  answer_known_group, at_sundays_question, clock, encloses, give_counts, open_at, type_keys,
+  wait_for_check, watch_to_the_first_check, window_box, window_shapes,
 }
 import ./tour/week { Day }
 
@@ -62,9 +62,7 @@ test "a faster pace runs the visit faster" {
 test "every screen fits a phone, with the whole castle in view" {
   set_time_limit(120s)
   (width, height) = each((360, 640), (640, 360), (740, 360))
-  tab = open_blank_tab()
-  tab.resize(width, height)
-  tab.visit("/?day=sunday&group=2")
+  tab = open_at(width, height, "/?day=sunday&group=2")
   expect_to_fit(tab, width, height)
   tab.set_frame_rate(5)
   tab.click("Let them in")
@@ -80,9 +78,7 @@ test "every screen fits a phone, with the whole castle in view" {
 // Before the clipboard narrowed, Sunday's roofs spanned 275.2 pixels here.
 test "on a phone on its side, the castle is half as wide again while the tourists walk" {
   set_time_limit(120s)
-  tab = open_blank_tab()
-  tab.resize(640, 360)
-  tab.visit("/?day=sunday&group=77&radio=on")
+  tab = open_at(640, 360, "/?day=sunday&group=77&radio=on")
   tab.set_frame_rate(5)
   tab.click("Spell out each crossing in words")
   tab.click("Let them in")
@@ -143,9 +139,7 @@ test "whichever control plays the replay, the whole castle is in view" {
 
 test "on a phone on its side, the slip is named in sight, and plays with the whole castle in view" {
   set_time_limit(120s)
-  tab = open_blank_tab()
-  tab.resize(640, 360)
-  tab.visit("/?day=sunday&group=77&radio=on")
+  tab = open_at(640, 360, "/?day=sunday&group=77&radio=on")
   watch_to_the_first_check(tab)
   give_counts(tab, "1 0 4 2", "3 5 0 2", "2 0 0 7")
   expect tab.texts(css(".culprit")) == ["Missing crossing 11 would explain your answer."]

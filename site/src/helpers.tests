@@ -1,4 +1,4 @@
-import test_tabs { BoundingBox, BrowserTab, becomes_true, css, open_tab }
+import test_tabs { BoundingBox, BrowserTab, becomes_true, css, open_blank_tab, open_tab }
 
 pub const known_group = "/?day=thursday&group=1"
 pub const known_group_with_checks = "/?day=thursday&group=1&radio=on"
@@ -10,6 +10,22 @@ pub const window_shapes: List<(Int, Int)> = [
 
 pub fn window_box(width: Int, height: Int) -> BoundingBox {
   BoundingBox { x: 0.0, y: 0.0, width: F64(width), height: F64(height) }
+}
+
+// The browser is set up before the page loads, as a player's is.
+pub fn open_at(
+  width: Int,
+  height: Int,
+  address: Str,
+  has_touch: Bool = false,
+  is_storage_full: Bool = false,
+) -> BrowserTab {
+  tab = open_blank_tab()
+  if has_touch { tab.add_touch_screen() }
+  if is_storage_full { tab.set_storage_full(true) }
+  tab.resize(width, height)
+  tab.visit(address)
+  tab
 }
 
 pub fn watch_to_the_end(tab: BrowserTab) {

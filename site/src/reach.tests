@@ -3,8 +3,8 @@
 import test_tabs { BoundingBox, BrowserTab, css, open_blank_tab, open_tab, wait }
 import ./helpers {
   answer_with_checks, at_sundays_question, encloses, give_counts, known_group,
-  known_group_with_checks, scroll_from_the_top, type_keys, wait_for_check, watch_to_the_end,
-  watch_to_the_first_check, window_box, window_shapes,
+  known_group_with_checks, open_at, scroll_from_the_top, type_keys, wait_for_check,
+  watch_to_the_end, watch_to_the_first_check, window_box, window_shapes,
 }
 
 with test_tabs
@@ -56,8 +56,7 @@ test "what a full sheet comes to is in sight, whether it's typed or picked" {
 test "on a phone, a check's heading is in sight, and so are the castle and Pause once it's answered" {
   set_time_limit(120s)
   (width, height) = each((320, 568), (568, 320), (844, 390))
-  tab = open_tab("/?day=sunday&group=77&radio=on")
-  tab.resize(width, height)
+  tab = open_at(width, height, "/?day=sunday&group=77&radio=on")
   tab.click("Dash")
   watch_to_the_first_check(tab)
   expect_in_sight(tab, width, height, "#question")
@@ -66,13 +65,6 @@ test "on a phone, a check's heading is in sight, and so are the castle and Pause
   expect encloses(window_box(width, height), tab.bounding_box(css(".stage")))
   expect tab.is_focused("Pause")
   expect_focus_in_sight(tab, width, height)
-}
-
-fn open_at(width: Int, height: Int, address: Str) -> BrowserTab {
-  tab = open_blank_tab()
-  tab.resize(width, height)
-  tab.visit(address)
-  tab
 }
 
 test "on an upright phone, every crossing is spelled out in sight, from the top of the page" {
@@ -99,9 +91,7 @@ test "on an upright phone, every crossing is spelled out in sight, from the top 
 test "in any upright window, the words are in sight wherever the briefing or a check was scrolled" {
   set_time_limit(5m)
   width = each(320, 390, 553, 768)
-  tab = open_blank_tab()
-  if each(true, false) { tab.add_touch_screen() }
-  tab.visit("/?day=monday&group=2&radio=on")
+  tab = open_at(1280, 800, "/?day=monday&group=2&radio=on", has_touch: each(true, false))
   tab.set_frame_rate(5)
   tab.click("Spell out each crossing in words")
   for height in [553, 640, 768, 899, 900, 1200].filter(height => height >= width) {

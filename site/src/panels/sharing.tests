@@ -1,7 +1,7 @@
 import test_tabs { BrowserTab, css, open_blank_tab, open_tab, wait }
 import ../helpers {
-  answer_known_group, answer_with_checks, encloses, scroll_from_the_top, type_keys,
-  watch_to_the_end, window_box,
+  answer_known_group, answer_with_checks, encloses, known_group, open_at, scroll_from_the_top,
+  type_keys, watch_to_the_end, window_box,
 }
 import ../tour/week { Day }
 
@@ -78,10 +78,7 @@ fn expect_start_to_be_clear(tab: BrowserTab) {
 test "on a tablet on its side, the notice is clear of the start, and a tap there starts the go" {
   set_time_limit(120s)
   (width, height) = each((1133, 744), (1024, 768))
-  tab = open_blank_tab()
-  tab.add_touch_screen()
-  tab.resize(width, height)
-  tab.visit(helpers.known_group)
+  tab = open_at(width, height, known_group, has_touch: true)
   watch_to_the_end(tab)
   type_keys(tab, "2 0 3 enter")
   tab.tap("Dare a friend with this group")
@@ -145,10 +142,7 @@ fn many_windows() -> List<(Int, Int)> {
 test "in any window, after a failed save and however many links, copied or refused, no notice is over the start or the walk"
     with Copier = FakeCopier { is_willing: each(true, false) } {
   set_time_limit(5m)
-  tab = open_blank_tab()
-  if each(true, false) { tab.add_touch_screen() }
-  tab.set_storage_full(true)
-  tab.visit(helpers.known_group)
+  tab = open_at(1280, 800, known_group, has_touch: each(true, false), is_storage_full: true)
   watch_to_the_end(tab)
   type_keys(tab, "2 0 3 enter")
   for _ in 0..8 { tab.press_in("Dare a friend with this group", "enter") }

@@ -1,7 +1,7 @@
 import test_tabs { BrowserTab, css, open_blank_tab, open_tab }
 import ../helpers {
-  answer_known_group, encloses, known_group, scroll_from_the_top, type_keys, watch_to_the_end,
-  window_box,
+  answer_known_group, encloses, known_group, open_at, scroll_from_the_top, type_keys,
+  watch_to_the_end, window_box,
 }
 
 with test_tabs
@@ -72,10 +72,7 @@ test "two tabs that are open together keep each other's stars" {
 test "with the storage full, the verdict says so in sight, and that keeps off the next go" {
   set_time_limit(120s)
   (width, height) = each((640, 360), (360, 640), (320, 480))
-  tab = open_blank_tab()
-  tab.resize(width, height)
-  tab.set_storage_full(true)
-  tab.visit(known_group)
+  tab = open_at(width, height, known_group, is_storage_full: true)
   watch_to_the_end(tab)
   type_keys(tab, "2 0 3")
   scroll_from_the_top(tab, 0.0)

@@ -1,5 +1,7 @@
 import test_tabs { BrowserTab, css, open_blank_tab, wait }
-import ../helpers { answer_known_group, answer_with_checks, give_counts, watch_to_the_first_check }
+import ../helpers {
+  answer_known_group, answer_with_checks, give_counts, open_at, watch_to_the_first_check,
+}
 
 with test_tabs
 
@@ -82,9 +84,7 @@ test "a go without checks has no stretches" {
 
 test "Sunday can be won at Dash with checks, on a phone on its side" {
   set_time_limit(120s)
-  tab = open_blank_tab()
-  tab.resize(640, 360)
-  tab.visit("/?day=sunday&group=77&radio=on")
+  tab = open_at(640, 360, "/?day=sunday&group=77&radio=on")
   tab.click("Dash")
   watch_to_the_first_check(tab)
   give_counts(tab, "1 0 4 2", "3 5 0 0", "2 0 0 5")

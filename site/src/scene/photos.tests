@@ -1,7 +1,7 @@
 // Takes the photographs for test/pixels.mjs. A page test can tell where something is drawn, but
 // only pixels can tell whether it shows.
 import test_tabs { BoundingBox, BrowserTab, open_blank_tab, wait }
-import ../helpers { clock, type_keys }
+import ../helpers { clock, open_at, type_keys }
 import ../rules/castle { Castle, Route }
 import ../rules/visit { Visit }
 import ../tour/planner
@@ -23,10 +23,8 @@ fn Sighting.line(self) -> Text {
 fn photograph(day: Day, width: Int, height: Int, is_dark: Bool = false) -> Text {
   name = "pixels-{day.name}-{width}"
   outing = planner.plan(day, 2)
-  tab = open_blank_tab()
-  tab.resize(width, height)
+  tab = open_at(width, height, "/?day={day.name}&group=2")
   tab.set_dark_mode(is_dark)
-  tab.visit("/?day={day.name}&group=2")
   tab.set_frame_rate(5)
 
   var sightings = watch(tab, outing, name)
