@@ -123,6 +123,7 @@ test "the top line neither names nor counts a slip that was put right, though it
   expect tab.texts(css("#stretch-3 .suspect strong"))
     == ["Did you count crossing 8 as 1 tourist?", "Did you miss crossing 9?"]
   expect tab.count(css(".suspect")) == 4
+  expect tab.texts(css(".suspected .ordinal")) == ["1", "2", "8", "9"]
 
   tab.click(css(".culprit"))
   expect tab.is_visible("Crossing 8: 2 tourists into Rose")
@@ -154,4 +155,13 @@ test "a perfect final count has no top line, even after a slip on the way" {
   tab = answer_with_checks("1 0 2", each("1 1 0", "2 0 0"), "2 0 3")
   expect tab.is_focused(css("h2", text: "All accounted for!"))
   expect top_line(tab) == "5 still indoors and 4 on the bus make 9."
+}
+
+test "a slip on the way to a perfect count is still listed, and marked on the chart" {
+  tab = answer_with_checks("0 0 2", "1 1 0", "2 0 3")
+  expect tab.texts(css("h2")) == ["All accounted for!"]
+  expect top_line(tab) == "5 still indoors and 4 on the bus make 9."
+  expect tab.texts(css("#stretch-1 .suspect strong"))
+    == ["Did you count crossing 1 as 1 tourist?", "Did you miss crossing 2?"]
+  expect tab.texts(css(".suspected .ordinal")) == ["1", "2"]
 }

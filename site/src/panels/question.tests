@@ -1,5 +1,5 @@
 import test_tabs { BrowserTab, css, open_tab }
-import ../helpers { at_sundays_question, type_keys, watch_to_the_end }
+import ../helpers { at_sundays_question, known_group, type_keys, watch_to_the_end }
 
 with test_tabs
 
@@ -46,6 +46,20 @@ test "digits fill the towers in order, Backspace goes back, and Enter lifts the 
   expect tab.is_checked("2 in Sun") and tab.is_checked("0 in Fern")
   tab.press("enter")
   expect tab.count(css(".lifted")) == 3
+}
+
+test "the marker is beside the tower that the next digit goes to" {
+  tab = open_tab(known_group)
+  watch_to_the_end(tab)
+  marked = css(".next legend")
+  expect tab.texts(marked) == ["Rose"]
+  for (key, tower) in [("2", "Sun"), ("0", "Fern"), ("backspace", "Sun")] {
+    tab.press(key)
+    expect tab.texts(marked) == [tower]
+  }
+
+  type_keys(tab, "0 3")
+  expect tab.count(marked) == 0
 }
 
 test "a digit goes to the tower that has the focus" {

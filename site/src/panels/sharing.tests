@@ -1,4 +1,4 @@
-import test_tabs { BrowserTab, css, open_blank_tab, open_tab, wait }
+import test_tabs { BrowserTab, becomes_true, css, open_blank_tab, open_tab, wait }
 import ../helpers {
   answer_known_group, answer_with_checks, encloses, known_group, open_at, scroll_from_the_top,
   type_keys, watch_to_the_end, window_box,
@@ -130,6 +130,21 @@ test "a link that couldn't be copied is shown until it's dismissed, once"
   expect not tab.is_visible(css(".toast > :not(span, .toast-dismiss)"))
   tab.click("Dismiss")
   expect tab.count(css(".toast")) == 0
+}
+
+test "a notice is hidden while the tourists walk or are paused, and is back at the sheet"
+    with Copier = FakeCopier { is_willing: false } {
+  tab = answer_known_group("2 0 3")
+  tab.click("Dare a friend with this group")
+  tab.click("Another group")
+  expect tab.has_text(css(".toast"), "/?day=thursday&group=1") and tab.is_visible(css(".toast"))
+  for button in ["Let them in", "Pause", "Resume"] {
+    tab.click(button)
+    expect not tab.is_visible(css(".toast"))
+  }
+
+  expect becomes_true(90s, () => tab.is_visible("Is everyone back aboard?"))
+  expect tab.has_text(css(".toast"), "/?day=thursday&group=1") and tab.is_visible(css(".toast"))
 }
 
 // A grid of shapes, with the sizes round which the layout changes.

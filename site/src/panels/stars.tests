@@ -1,7 +1,7 @@
 import test_tabs { BrowserTab, css, open_blank_tab, open_tab }
 import ../helpers {
-  answer_known_group, encloses, known_group, open_at, scroll_from_the_top, type_keys,
-  watch_to_the_end, window_box,
+  answer_known_group, encloses, give_counts, known_group, known_group_with_checks, open_at,
+  scroll_from_the_top, type_keys, watch_to_the_end, watch_to_the_first_check, window_box,
 }
 
 with test_tabs
@@ -85,4 +85,31 @@ test "with the storage full, the verdict says so in sight, and that keeps off th
   expect not tab.is_visible(warning)
   tab.click("Let them in")
   expect not tab.is_visible(warning)
+}
+
+test "the pace and the switches are kept for the next day, and only the stars outlast a reload" {
+  switches = ["Radio checks", "Spell out each crossing in words"]
+  tab = open_tab(known_group_with_checks)
+  tab.click("Dash")
+  tab.click("Spell out each crossing in words")
+  watch_to_the_first_check(tab)
+  give_counts(tab, "1 0 2", "1 1 0", "2 0 3")
+  tab.click("On to Friday")
+  expect tab.is_visible("Friday · Castle Muddle") and tab.is_checked("Dash")
+  expect switches.all(switch => tab.is_checked(switch))
+
+  tab.reload()
+  expect tab.is_visible("Monday · Little Wicket") and tab.is_checked("Stroll")
+  expect not switches.any(switch => tab.is_checked(switch)) and week(tab) == "0003000"
+}
+
+test "stars that couldn't be saved show until a reload" {
+  tab = open_blank_tab()
+  tab.set_storage_full(true)
+  win_thursday(tab, "Brisk")
+  expect tab.is_visible("Your stars couldn’t be saved on this device.") and week(tab) == "0002000"
+  tab.click("Another group")
+  expect week(tab) == "0002000"
+  tab.reload()
+  expect week(tab) == "0000000"
 }

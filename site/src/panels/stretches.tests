@@ -57,6 +57,16 @@ test "two slips in one go are both found, and the stretch between them is carrie
   expect tab.texts(css(".chart .mistaken")) == ["0", "0"]
 }
 
+test "each stretch says where it closed, and which count it was reckoned from" {
+  tab = answer_with_checks("0 0 2", "0 1 0", "1 0 3")
+  expect tab.texts(css("thead th:first-child")) == ["Check 1", "Check 2", "At the bus"]
+  expect tab.texts(css(".finding")) == [
+    "Any one of these 2 would explain this stretch. Counting on from empty towers, with that slip alone, gives what you said.",
+    "Carried. Counting this stretch correctly from your count at check 1 gives what you said, so there’s no new slip.",
+    "Carried. Counting this stretch correctly from your count at check 2 gives what you said, so there’s no new slip.",
+  ]
+}
+
 test "a slip in the middle stretch is carried to the end, and plays when it's pressed" {
   tab = answer_with_checks("1 0 2", "3 1 0", "4 0 3")
   expect findings(tab) == ["Right.", "Did you count crossing 4 backward?", "Carried."]
