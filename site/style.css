@@ -1,4 +1,5 @@
 @import "stet/look";
+@import "./layouts.css";
 
 @palette { color: #1f6f78; gray: warm }
 
@@ -57,23 +58,13 @@
 /* High contrast would drop the colors that show which tile is picked. */
 .choice:has(:checked) { forced-color-adjust: none }
 
+/* A panel's buttons. Where they stick to its foot, what takes the focus is scrolled this far clear. */
+:root { --clear-of-actions: 62px }
 .actions { bottom: 0; z-index: 1; display: flex; gap: 6px; padding-block: 6px; background: var(--paper) }
-
-/* On a phone, what takes the focus mustn't end up behind the castle. */
-html { scroll-padding-top: calc(min(72vw, 48dvh) + 48px) }
-
-/* Beside the castle, a panel's buttons stay in reach however long the panel is. */
-@media (min-width: 640px) and (orientation: landscape) {
-  html { scroll-padding-top: 0 }
-  .paper .actions { position: sticky; bottom: -16px }
-
-  /* Whatever comes before them is scrolled clear of them when it takes the focus. */
-  .paper > :has(~ .actions), .paper > :has(~ .actions) button { scroll-margin-bottom: 62px }
-}
 
 /* The clipboard is always under the castle or to its right, so a notice at the top left is clear of it as
    long as it's no taller than the castle. It gets out of the way of the walkers. */
 .toasts { --toasts-inset: 4px auto auto 4px; width: 220px; font-size: 0.8rem }
-.toast { max-height: calc(48dvh - 4px); margin: 0; overflow-y: auto; align-items: safe center }
+.toast { max-height: calc(var(--stage-limit) - 4px); margin: 0; overflow-y: auto; align-items: safe center }
 .toast > :is(button:empty, kbd) { display: none }
 .app:has(main.watching) .toast { visibility: hidden }

@@ -27,6 +27,7 @@ claim never uses Storage.set except [game.submit]
 
 view Page() {
   live is_watching = game.round.phase == :watching
+  live is_reviewing = game.round.are_roofs_lifted()
 
   <div class="app" on.keydown={commands.hear_key(event)}>
     <header class="masthead">
@@ -36,10 +37,15 @@ view Page() {
         <Icon name={icons.circle_question_mark}/>
       </button>
     </header>
-    <main class.watching={@is_watching} class.spelling-out={@is_watching and game.calls_out}>
+    // layouts.css goes by these classes.
+    <main
+      class.watching={@is_watching}
+      class.spelling-out={@is_watching and game.calls_out}
+      class.reviewing={@is_reviewing}
+    >
       <Stage/>
       <Clipboard/>
-      if game.round.are_roofs_lifted() { <Replay/> }
+      if @is_reviewing { <Replay/> }
     </main>
     if commands.is_help_open { <Help/> }
     <toasts.ToastList/>

@@ -10,8 +10,4 @@
 /* Where there's little room, the button that starts the game matters most. A field that takes
    the focus is scrolled clear of it. */
 .actions { position: sticky }
-input { scroll-margin-bottom: 62px }
-
-@media (max-width: 639px), (max-height: 660px) {
-  .roll-call { display: none }
-}
+input { scroll-margin-bottom: var(--clear-of-actions) }

@@ -1,15 +1,7 @@
-section { min-width: 0; margin: 0 10px; padding: 10px 12px; border-radius: 14px; background: var(--paper) }
+.replay { min-width: 0; padding: 10px 12px; border-radius: 14px; background: var(--paper) }
 .controls { display: flex; flex-wrap: wrap; align-items: center; gap: 6px; margin-bottom: 6px }
 .play { width: 6.5em }
 input { flex: 1; width: auto; min-width: 90px; margin-inline: 6px }
 .head-count { display: grid; margin: 0; min-width: 13.5em; line-height: 1.15; font-variant-numeric: tabular-nums }
 .census { font-weight: 600 }
 .walking { font-size: 0.75rem; color: var(--muted-foreground) }
-
-@media (min-width: 640px) and (orientation: landscape) {
-  section { margin: 12px 0 0 }
-}
-
-@media (min-width: 1000px) {
-  .head-count { text-align: end }
-}

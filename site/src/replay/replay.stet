@@ -10,7 +10,7 @@ pub view Replay() {
   live census = take_census(game.outing, game.round.time)
   live is_running = game.round.is_running()
 
-  <section aria-label="Replay">
+  <section class="replay" aria-label="Replay">
     <div class="controls">
       <button class="play" on.click={game.play_or_pause()}>
         <Icon name={if @is_running { icons.pause } else { icons.play }}/>
