@@ -3,15 +3,6 @@ import test_tabs { BoundingBox, BrowserTab, becomes_true, css, open_blank_tab, o
 pub const known_group = "/?day=thursday&group=1"
 pub const known_group_with_checks = "/?day=thursday&group=1&radio=on"
 
-// Phones and tablets held either way, and a laptop whose window is short.
-pub const window_shapes: List<(Int, Int)> = [
-  (320, 568), (360, 640), (568, 320), (640, 360), (844, 390), (768, 1024), (1280, 570),
-]
-
-pub fn window_box(width: Int, height: Int) -> BoundingBox {
-  BoundingBox { x: 0.0, y: 0.0, width: F64(width), height: F64(height) }
-}
-
 // The browser is set up before the page loads, as a player's is.
 pub fn open_at(
   width: Int,
@@ -36,11 +27,6 @@ pub fn watch_to_the_end(tab: BrowserTab) {
 
 pub fn type_keys(tab: BrowserTab, keys: Str) {
   for key in keys.split(' ') { tab.press(key) }
-}
-
-pub fn scroll_from_the_top(tab: BrowserTab, distance: F64) {
-  tab.scroll_by(css(".stage"), 0.0, -2000.0)
-  tab.scroll_by(css(".stage"), 0.0, distance)
 }
 
 // The visit's time, while it's being watched.

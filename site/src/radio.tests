@@ -1,9 +1,6 @@
 // A go with radio checks, as far as its final answer.
-import test_tabs { BrowserTab, becomes_true, css, open_tab, role, wait }
-import ./helpers {
-  answer_known_group, answer_with_checks, clock, give_counts, known_group, known_group_with_checks,
-  type_keys, wait_for_check, watch_to_the_first_check,
-}
+import test_tabs { BrowserTab, css, open_tab, role, wait }
+import ./helpers { answer_known_group, answer_with_checks, clock, known_group, known_group_with_checks, type_keys, wait_for_check, watch_to_the_first_check }
 import ./tour/pace { Pace }
 
 with test_tabs

@@ -1,5 +1,5 @@
 import test_tabs { BrowserTab, css, open_tab }
-import ../helpers { at_sundays_question, known_group, type_keys, watch_to_the_end }
+import ../helpers { known_group, type_keys, watch_to_the_end }
 
 with test_tabs
 
@@ -75,14 +75,6 @@ test "digits that are typed early, or for another group, aren't kept" {
   type_keys(tab, "3")
   watch_to_the_end(tab)
   expect tab.count(css("input:checked")) == 0
-}
-
-test "in a short window, the reason for refusing an answer isn't behind the button" {
-  set_time_limit(120s)
-  tab = at_sundays_question()
-  tab.resize(1280, 570)
-  type_keys(tab, "4 4 4 4 enter")
-  expect not tab.bounding_box(css(".reading")).overlaps(tab.bounding_box("Lift the roofs"))
 }
 
 test "Backspace in Sun's row leaves Rose's count alone" {

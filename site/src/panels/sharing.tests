@@ -1,7 +1,8 @@
-import test_tabs { BrowserTab, becomes_true, css, open_blank_tab, open_tab, wait }
+import test_tabs { BrowserTab, becomes_true, css, open_tab, wait }
+import ../fit/measuring { scroll_from_the_top, window_box }
 import ../helpers {
-  answer_known_group, answer_with_checks, encloses, known_group, open_at, scroll_from_the_top,
-  type_keys, watch_to_the_end, window_box,
+  answer_known_group, answer_with_checks, encloses, known_group, open_at, type_keys,
+  watch_to_the_end,
 }
 import ../tour/week { Day }
 

@@ -1,7 +1,7 @@
 import test_tabs { BrowserTab, css, open_blank_tab, open_tab }
 import ../helpers {
-  answer_known_group, encloses, give_counts, known_group, known_group_with_checks, open_at,
-  scroll_from_the_top, type_keys, watch_to_the_end, watch_to_the_first_check, window_box,
+  answer_known_group, give_counts, known_group, known_group_with_checks, type_keys,
+  watch_to_the_end, watch_to_the_first_check,
 }
 
 with test_tabs
@@ -67,24 +67,6 @@ test "two tabs that are open together keep each other's stars" {
   type_keys(second, "2 0 3 enter")
   type_keys(first, "2 0 3 enter")
   expect week(first) == "0003000" and week(second) == "0003000"
-}
-
-test "with the storage full, the verdict says so in sight, and that keeps off the next go" {
-  set_time_limit(120s)
-  (width, height) = each((640, 360), (360, 640), (320, 480))
-  tab = open_at(width, height, known_group, is_storage_full: true)
-  watch_to_the_end(tab)
-  type_keys(tab, "2 0 3")
-  scroll_from_the_top(tab, 0.0)
-  tab.press("enter")
-  warning = css("[role=alert]")
-  expect tab.has_text(warning, "Your stars couldn’t be saved on this device.")
-  expect encloses(window_box(width, height), tab.bounding_box(warning))
-
-  tab.press_in("Another group", "enter")
-  expect not tab.is_visible(warning)
-  tab.click("Let them in")
-  expect not tab.is_visible(warning)
 }
 
 test "the pace and the switches are kept for the next day, and only the stars outlast a reload" {

@@ -1,4 +1,4 @@
-import test_tabs { BrowserTab, css, open_blank_tab, wait }
+import test_tabs { BrowserTab, css, wait }
 import ../helpers {
   answer_known_group, answer_with_checks, give_counts, open_at, watch_to_the_first_check,
 }

@@ -152,23 +152,6 @@ test "a replay is at a stroll, whatever the pace was" {
   expect tab.texts(css(".under-way .ordinal")) == ["1"]
 }
 
-test "on a phone on its side, a crossing that's picked from the chart plays in view" {
-  set_time_limit(120s)
-  tab = answer_known_group("2 0 3")
-  tab.resize(844, 390)
-  tab.click(css("#crossing-6"))
-  expect tab.bounding_box(css(".stage")).y >= 0.0
-}
-
-test "on a small screen, the caption doesn't hide the crowd" {
-  set_time_limit(120s)
-  tab = answer_known_group("2 0 3")
-  tab.resize(568, 320)
-  tab.click(css("#crossing-1"))
-  caption = tab.bounding_box(css(".captions p"))
-  expect not tab.bounding_boxes(css(".tourist")).any(figure => figure.overlaps(caption))
-}
-
 test "holding an arrow key on the slider for a second winds through a whole crossing" {
   tab = answer_known_group("2 0 3")
   tab.type("Time", "0")

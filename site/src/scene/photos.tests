@@ -1,6 +1,6 @@
 // Takes the photographs for test/pixels.mjs. A page test can tell where something is drawn, but
 // only pixels can tell whether it shows.
-import test_tabs { BoundingBox, BrowserTab, open_blank_tab, wait }
+import test_tabs { BoundingBox, BrowserTab, wait }
 import ../helpers { clock, open_at, type_keys }
 import ../rules/castle { Castle, Route }
 import ../rules/visit { Visit }

@@ -1,40 +1,17 @@
-// What the player needs next is on the screen, and isn't behind anything that stays put while the
-// page scrolls.
-import test_tabs { BoundingBox, BrowserTab, css, open_blank_tab, open_tab, wait }
-import ./helpers {
+// What the player needs next on the clipboard is in sight: the sheet, the spelled-out crossings,
+// the top of the verdict, and whatever has the focus.
+import test_tabs { BrowserTab, css, open_tab, wait }
+import ../helpers {
   answer_with_checks, at_sundays_question, encloses, give_counts, known_group,
-  known_group_with_checks, open_at, scroll_from_the_top, type_keys, wait_for_check,
-  watch_to_the_end, watch_to_the_first_check, window_box, window_shapes,
+  known_group_with_checks, open_at, type_keys, wait_for_check, watch_to_the_end,
+  watch_to_the_first_check,
+}
+import ./measuring {
+  expect_apart, expect_in_sight, expect_to_fit, pause_and_words, scroll_from_the_top, window_box,
+  window_shapes,
 }
 
 with test_tabs
-
-fn expect_in_sight(tab: BrowserTab, width: Int, height: Int, selector: Str) {
-  expect_on_screen(tab, width, height, selector, tab.bounding_box(css(selector)))
-  expect_uncovered(tab, selector)
-}
-
-// A column of the chart is taller than the room under a small castle, so its middle will do.
-fn expect_focus_in_sight(tab: BrowserTab, width: Int, height: Int) {
-  box = tab.bounding_box(css(":focus"))
-  middle = BoundingBox { ..box, y: box.y + box.height / 2.0, height: 0.0 }
-  expect_on_screen(tab, width, height, ":focus", middle)
-  expect_uncovered(tab, ":focus")
-}
-
-fn expect_on_screen(tab: BrowserTab, width: Int, height: Int, selector: Str, part: BoundingBox) {
-  expect encloses(window_box(width, height), part)
-  if tab.count(css(".paper {selector}")) > 0 {
-    expect encloses(tab.bounding_box(css(".paper")), part)
-  }
-}
-
-fn expect_uncovered(tab: BrowserTab, selector: Str) {
-  box = tab.bounding_box(css(selector))
-  for cover in tab.bounding_boxes(css(":is(.stage, .actions, .names):not(:has({selector}))")) {
-    expect not cover.overlaps(box)
-  }
-}
 
 test "what a full sheet comes to is in sight, whether it's typed or picked" {
   set_time_limit(120s)
@@ -53,6 +30,14 @@ test "what a full sheet comes to is in sight, whether it's typed or picked" {
   }
 }
 
+test "in a short window, the reason for refusing an answer isn't behind the button" {
+  set_time_limit(120s)
+  tab = at_sundays_question()
+  tab.resize(1280, 570)
+  type_keys(tab, "4 4 4 4 enter")
+  expect_apart(tab, css(".reading"), "Lift the roofs")
+}
+
 test "on a phone, a check's heading is in sight, and so are the castle and Pause once it's answered" {
   set_time_limit(120s)
   (width, height) = each((320, 568), (568, 320), (844, 390))
@@ -64,7 +49,7 @@ test "on a phone, a check's heading is in sight, and so are the castle and Pause
   tab.click("Radio it in")
   expect encloses(window_box(width, height), tab.bounding_box(css(".stage")))
   expect tab.is_focused("Pause")
-  expect_focus_in_sight(tab, width, height)
+  expect_in_sight(tab, width, height, ":focus")
 }
 
 test "on an upright phone, every crossing is spelled out in sight, from the top of the page" {
@@ -100,9 +85,9 @@ test "in any upright window, the words are in sight wherever the briefing or a c
       tab.click("Monday")
       scroll_from_the_top(tab, distance)
       tab.press("p")
-      expect_words_in_sight(tab, width, height)
+      expect_walk_to_fit(tab, width, height)
       tab.press("p")
-      expect_words_in_sight(tab, width, height)
+      expect_walk_to_fit(tab, width, height)
     }
 
     tab.press("p")
@@ -111,7 +96,7 @@ test "in any upright window, the words are in sight wherever the briefing or a c
       type_keys(tab, "0 0")
       scroll_from_the_top(tab, distance)
       tab.press("enter")
-      expect_words_in_sight(tab, width, height)
+      expect_walk_to_fit(tab, width, height)
     }
   }
 }
@@ -121,7 +106,7 @@ fn read_to_the_next_sheet(tab: BrowserTab, width: Int, height: Int) -> Int {
   var seen = 0, before = List<Text>()
   while tab.count(css("#question")) == 0 {
     rows = tab.texts(css(".call-outs p"))
-    if rows != before { expect_words_in_sight(tab, width, height) }
+    if rows != before { expect_walk_to_fit(tab, width, height) }
     for row in rows {
       if before.find(row) is some(at) { _ = before.remove(at) } else { seen += 1 }
     }
@@ -134,14 +119,11 @@ fn read_to_the_next_sheet(tab: BrowserTab, width: Int, height: Int) -> Int {
 }
 
 // The castle has the size that it has at a sheet, and Pause and the words are beneath it.
-fn expect_words_in_sight(tab: BrowserTab, width: Int, height: Int) {
-  (window, stage) = (window_box(width, height), tab.bounding_box(css(".stage")))
-  expect encloses(window, stage) and stage.width >= F64(width)
+fn expect_walk_to_fit(tab: BrowserTab, width: Int, height: Int) {
+  stage = tab.bounding_box(css(".stage"))
+  expect encloses(window_box(width, height), stage) and stage.width >= F64(width)
   expect stage.height >= min(F64(width) * 5.0 / 7.0, F64(height) * 0.48) - 0.25
-  for part in tab.bounding_boxes(css(".paper button, .call-outs, .call-outs p")) {
-    expect encloses(window, part) and not stage.overlaps(part)
-  }
-
+  expect_in_sight(tab, width, height, pause_and_words)
   expect not tab.overflows_horizontally(css(".call-outs"))
 }
 
@@ -167,6 +149,20 @@ test "on an upright phone, the slip is named in sight, and Tab and Enter play it
   expect tab.is_visible("Crossing 1: 2 tourists into Rose")
 }
 
+test "on a phone on its side, the slip is named in sight, and plays with the whole castle in view" {
+  set_time_limit(120s)
+  tab = open_at(640, 360, "/?day=sunday&group=77&radio=on")
+  watch_to_the_first_check(tab)
+  give_counts(tab, "1 0 4 2", "3 5 0 2", "2 0 0 7")
+  expect tab.texts(css(".culprit")) == ["Missing crossing 11 would explain your answer."]
+  expect_in_sight(tab, 640, 360, ".culprit")
+
+  tab.click(css(".culprit"))
+  wait(2s)
+  expect tab.is_visible("Crossing 11: 2 tourists out of Moon")
+  expect_to_fit(tab, 640, 360)
+}
+
 test "the verdict's top line is in sight, however far the sheet was scrolled to answer it" {
   set_time_limit(120s)
   (width, height) = each((1280, 800), (360, 640), (640, 360))
@@ -179,6 +175,32 @@ test "the verdict's top line is in sight, however far the sheet was scrolled to 
   tab.click("Lift the roofs")
   expect tab.is_focused(css("h2"))
   expect_in_sight(tab, width, height, line)
+}
+
+test "with the storage full, the verdict says so in sight, and that keeps off the next go" {
+  set_time_limit(120s)
+  (width, height) = each((640, 360), (360, 640), (320, 480))
+  tab = open_at(width, height, known_group, is_storage_full: true)
+  watch_to_the_end(tab)
+  type_keys(tab, "2 0 3")
+  scroll_from_the_top(tab, 0.0)
+  tab.press("enter")
+  warning = css("[role=alert]")
+  expect tab.has_text(warning, "Your stars couldn’t be saved on this device.")
+  expect_in_sight(tab, width, height, "[role=alert]")
+
+  tab.press_in("Another group", "enter")
+  expect not tab.is_visible(warning)
+  tab.click("Let them in")
+  expect not tab.is_visible(warning)
+}
+
+test "on a tablet, the switch that has the focus isn't behind the button" {
+  set_time_limit(120s)
+  tab = open_at(768, 1024, "/?day=sunday&group=2")
+  tab.press("shift+tab")
+  expect tab.is_focused("Spell out each crossing in words")
+  expect_in_sight(tab, 768, 1024, ":focus")
 }
 
 test "on every screen, whatever Tab reaches is in sight" {
@@ -206,7 +228,9 @@ fn tab_to_and_fro(tab: BrowserTab, first: Str, last: Str) {
     for (key, end) in [("tab", last), ("shift+tab", first)] {
       while not tab.is_focused(end) {
         tab.press(key)
-        expect_focus_in_sight(tab, width, height)
+
+        // A column of the chart is taller than the room under a small castle.
+        expect_in_sight(tab, width, height, ":focus", middle_will_do: true)
       }
     }
   }
