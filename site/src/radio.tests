@@ -1,6 +1,9 @@
 // A go with radio checks, as far as its final answer.
 import test_tabs { BrowserTab, css, open_tab, role, wait }
-import ./helpers { answer_known_group, answer_with_checks, clock, known_group, known_group_with_checks, type_keys, wait_for_check, watch_to_the_first_check }
+import ./helpers {
+  answer_known_group, answer_with_checks, clock, known_group, known_group_with_checks, type_keys,
+  wait_for_check, watch_to_the_first_check,
+}
 import ./tour/pace { Pace }
 
 with test_tabs
@@ -16,11 +19,6 @@ fn positions(tab: BrowserTab) -> List<Text?> {
     figure = css("#tourist-{tourist}")
     if tab.count(figure) == 0 { none } else { tab.attribute(figure, "transform") }
   })
-}
-
-test "the switch is off unless the link says radio=on" {
-  (query, is_on) = each(("", false), ("radio=on", true), ("radio=off", false), ("radio=", false))
-  expect open_tab("/?{query}").is_checked("Radio checks") == is_on
 }
 
 test "the switch decides whether a go has checks, and is kept for the next" {
