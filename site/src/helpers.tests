@@ -90,6 +90,13 @@ pub fn answer_with_checks(first: Str, second: Str, last: Str) -> BrowserTab {
   tab
 }
 
+// Both checks are right, and then Rose is one short. This is in open_tab's window, 1280 by 800.
+pub fn slip_after_the_checks() -> BrowserTab { answer_with_checks("1 0 2", "1 1 0", "1 0 3") }
+
+// The top line when crossings 8 and 9 are the ones that would explain the answer.
+pub const crossing_8_top_line =
+  "Counting crossing 8 as 1 tourist would explain your answer. So would 1 other."
+
 // Sunday has the widest castle, and the longest sheet and chart.
 pub fn at_sundays_question() -> BrowserTab {
   tab = open_tab("/?day=sunday&group=2")

@@ -2,8 +2,8 @@
 // the top of the verdict, and whatever has the focus.
 import test_tabs { BrowserTab, css, open_tab, wait }
 import ../helpers {
-  answer_with_checks, at_sundays_question, encloses, give_counts, known_group,
-  known_group_with_checks, open_at, type_keys, wait_for_check, watch_to_the_end,
+  answer_with_checks, at_sundays_question, crossing_8_top_line, encloses, give_counts, known_group,
+  open_at, slip_after_the_checks, type_keys, wait_for_check, watch_to_the_end,
   watch_to_the_first_check,
 }
 import ./measuring {
@@ -129,11 +129,8 @@ fn expect_walk_to_fit(tab: BrowserTab, width: Int, height: Int) {
 
 test "on a laptop, a slip in the third stretch is named in sight" {
   set_time_limit(120s)
-  tab = open_at(1280, 800, known_group_with_checks)
-  watch_to_the_first_check(tab)
-  give_counts(tab, "1 0 2", "1 1 0", "1 0 3")
-  expect tab.texts(css(".culprit"))
-    == ["Counting crossing 8 as 1 tourist would explain your answer. So would 1 other."]
+  tab = slip_after_the_checks()
+  expect tab.texts(css(".culprit")) == [crossing_8_top_line]
   expect_in_sight(tab, 1280, 800, ".culprit")
 }
 

@@ -1,5 +1,8 @@
 import test_tabs { BrowserTab, css, open_tab, wait }
-import ../helpers { answer_known_group, answer_with_checks, give_counts, watch_to_the_first_check }
+import ../helpers {
+  answer_known_group, answer_with_checks, crossing_8_top_line, give_counts,
+  watch_to_the_first_check,
+}
 
 with test_tabs
 
@@ -91,15 +94,6 @@ test "pressing the top line plays its crossing, as pressing it in the list does"
   expect tab.count(css(".paper [aria-current=true]")) == 2
 }
 
-test "the top line leaves out a slip that the checks have ruled out" {
-  // Without checks, crossings 1 and 2 would explain this answer too.
-  tab = answer_with_checks("1 0 2", "1 1 0", "1 0 3")
-  expect top_line(tab)
-    == "Counting crossing 8 as 1 tourist would explain your answer. So would 1 other."
-  expect tab.texts(css("#stretch-3 .suspect strong"))
-    == ["Did you count crossing 8 as 1 tourist?", "Did you miss crossing 9?"]
-}
-
 test "a listed slip is named and counted only if it alone gives the final answer" {
   (first, second, last, listed, line) = each(
     // Rose is put right by check 2, and then Fern goes wrong.
@@ -116,8 +110,7 @@ test "a listed slip is named and counted only if it alone gives the final answer
 test "the top line neither names nor counts a slip that was put right, though its stretch lists it" {
   // Rose is put right by check 2, and then goes wrong in the same way.
   tab = answer_with_checks("0 0 2", "1 1 0", "1 0 3")
-  expect top_line(tab)
-    == "Counting crossing 8 as 1 tourist would explain your answer. So would 1 other."
+  expect top_line(tab) == crossing_8_top_line
   expect tab.texts(css("#stretch-1 .suspect strong"))
     == ["Did you count crossing 1 as 1 tourist?", "Did you miss crossing 2?"]
   expect tab.texts(css("#stretch-3 .suspect strong"))

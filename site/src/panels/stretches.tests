@@ -1,6 +1,7 @@
 import test_tabs { BrowserTab, css, wait }
 import ../helpers {
-  answer_known_group, answer_with_checks, give_counts, open_at, watch_to_the_first_check,
+  answer_known_group, answer_with_checks, crossing_8_top_line, give_counts, open_at,
+  slip_after_the_checks, watch_to_the_first_check,
 }
 
 with test_tabs
@@ -31,8 +32,10 @@ test "three true counts make three right stretches, and earn the stars" {
   expect tab.count(css(".mistaken, .suspected")) == 0
 }
 
-test "only slips within the stretch are offered, as explaining that stretch" {
-  tab = answer_with_checks("1 0 2", "1 1 0", "1 0 3")
+test "slips that the checks have ruled out are left out of the stretches, the top line and the chart" {
+  // Without checks, crossings 1 and 2 would explain this answer too.
+  tab = slip_after_the_checks()
+  expect tab.texts(css("h2 + *")) == [crossing_8_top_line]
   expect findings(tab)
     == ["Right.", "Right.", "Did you count crossing 8 as 1 tourist? Did you miss crossing 9?"]
   expect tab.texts(css("#stretch-3 .finding")) == [
