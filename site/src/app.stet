@@ -70,13 +70,13 @@ view Week() {
 }
 
 view Stage() {
-  live crossing = game.spotlit.map(index => game.outing.crossings[index])
+  live crossing = game.spotlit.map(index => game.visit.crossings[index])
 
   <div class="stage">
-    <Scene day={game.day} outing={game.outing} round={game.round} spotlit={@crossing}/>
+    <Scene day={game.day} visit={game.visit} round={game.round} spotlit={@crossing}/>
     <div class="captions" role="status">
       if game.spotlit is some(index) {
-        <p>"Crossing {index + 1}: {words.describe(game.outing.crossings[index])}"</p>
+        <p>"Crossing {index + 1}: {words.describe(game.visit.crossings[index])}"</p>
       }
     </div>
   </div>
@@ -85,7 +85,7 @@ view Stage() {
 view Clipboard() {
   <section class="clipboard" aria-label="The guide’s clipboard">
     <div class="paper">
-      <p class="dateline">"{game.day.title} · {game.outing.castle.name}"</p>
+      <p class="dateline">"{game.day.title} · {game.visit.castle.name}"</p>
       match game.round.phase {
         :briefing => <Briefing key={game.seed}/>
         :watching => <Watching/>

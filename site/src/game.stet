@@ -31,38 +31,38 @@ pub var calls_out = false
 pub var has_checks = router.query("radio") == "on"
 live planned = planner.plan(@day, @seed)
 
-pub live timetable = if @has_checks {
+pub live schedule = if @has_checks {
   Schedule.with_checks(@planned)
 } else {
   Schedule.without_checks(@planned)
 }
 
-pub live outing = @timetable.visit
+pub live visit = @schedule.visit
 pub var round = new_round()
 pub var sheet = blank_sheet()
-pub live reading = @sheet.read(@outing.group)
+pub live reading = @sheet.read(@visit.group)
 
 // There are none until the final answer is in.
 pub live stretches = if @round.are_roofs_lifted() {
-  stretch.stretches(@timetable, @round.counts_given())
+  stretch.stretches(@schedule, @round.counts_given())
 } else {
   []
 }
 
-pub live suspects = @stretches.flat_map(part => slips.explain(@outing, part).slips())
+pub live suspects = @stretches.flat_map(stretch => slips.explain(@visit, stretch).slips())
 
 // The crossing that was last asked for. It's in the spotlight while the replay is at it.
 var last_shown: Int? = none
 pub live spotlit = if @last_shown is some(index) and is_at(index) { some(index) } else { none }
 
 fn new_round() -> Round {
-  Round(timing.whole_visit(@outing), checks: @timetable.checks.map(check => check.time))
+  Round(timing.whole_visit(@visit), check_times: @schedule.checks.map(check => check.time))
 }
 
-fn blank_sheet() -> Sheet { Sheet(@outing.castle.towers.size) }
+fn blank_sheet() -> Sheet { Sheet(@visit.castle.towers.size) }
 
 fn is_at(index: Int) -> Bool {
-  crossing = @outing.crossings[index]
+  crossing = @visit.crossings[index]
   crossing.starts - lead_in <= @round.time <= crossing.ends
 }
 
@@ -116,7 +116,7 @@ pub fn submit() {
   :ready(said) = @reading else return
   if @round.report(said) {
     @sheet = blank_sheet()
-  } else if @round.submit(said) and said.is_right(@outing) {
+  } else if @round.submit(said) and said.is_right(@visit) {
     (today, stars) = (@day, @pace.stars)
     @saved.change(it => it.record(today, stars))
   }
@@ -127,7 +127,7 @@ pub fn wind_to(time: Int) { @round.replay(time, time) }
 // Replays one crossing, and stops at its end.
 pub fn show(index: Int) {
   if not @round.are_roofs_lifted() { return }
-  crossing = @outing.crossings.get(index) else return
+  crossing = @visit.crossings.get(index) else return
   @last_shown = index
   @round.replay(crossing.starts - lead_in, crossing.ends)
 }
@@ -139,7 +139,7 @@ pub fn show_next() {
 pub fn show_previous() { show((@spotlit else started_count()) - 1) }
 
 fn started_count() -> Int {
-  @outing.crossings.count(crossing => crossing.starts <= @round.time)
+  @visit.crossings.count(crossing => crossing.starts <= @round.time)
 }
 
 task run_clock {

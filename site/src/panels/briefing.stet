@@ -6,7 +6,7 @@ import ../tour/week
 import ./stars { StarRow }
 
 pub view Briefing() {
-  <h2>"{game.outing.group} tourists, {game.outing.castle.towers.size} towers"</h2>
+  <h2>"{game.visit.group} tourists, {game.visit.castle.towers.size} towers"</h2>
   <p>{week.briefing(game.day)}</p>
   <RollCall/>
   <ol class="steps">
@@ -57,7 +57,7 @@ pub view Briefing() {
 
 view RollCall() {
   <svg class="roll-call" viewBox="0 0 {crossing.largest_group * 26} 28" aria-hidden="true">
-    for tourist in 0..game.outing.group {
+    for tourist in 0..game.visit.group {
       <g transform="translate({tourist * 26 + 13} 17)"><Head tourist={tourist}/></g>
     }
   </svg>

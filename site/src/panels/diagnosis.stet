@@ -7,12 +7,12 @@ import ../words
 
 // The line under the verdict's heading.
 pub view Culprit(said: Answer) {
-  live found = explain_answer(game.outing, said, game.stretches, game.suspects)
+  live found = explain_answer(game.visit, said, game.stretches, game.suspects)
   live others = @found.size - 1
 
   if @found.first() is some(slip) {
     counted =
-      slip.kind.heads_counted(game.outing.crossings[slip.index]).with_noun("tourist", "tourists")
+      slip.kind.heads_counted(game.visit.crossings[slip.index]).with_noun("tourist", "tourists")
     <button
       class="plain culprit"
       aria-current={game.spotlit == slip.index}
@@ -64,10 +64,10 @@ pub view Suspects(found: List<Slip>) {
 }
 
 view Suspect(slip: Slip) {
-  live crossing = game.outing.crossings[slip.index]
+  live crossing = game.visit.crossings[slip.index]
   live counted = slip.kind.heads_counted(@crossing).with_noun("tourist", "tourists")
   live is_crowded =
-    game.outing.crossings.any(other => other != @crossing and other.overlaps(@crossing))
+    game.visit.crossings.any(other => other != @crossing and other.overlaps(@crossing))
 
   <button
     class="plain suspect"

@@ -6,13 +6,13 @@ import ../scene/emblem { Emblem }
 
 // The sheet, for a radio check or for the final answer.
 pub view Question() {
-  live group = game.outing.group
+  live group = game.visit.group
   live is_check = game.round.phase == :checking
   live whereabouts = if @is_check { "on the lawn" } else { "on the bus" }
 
   <h2 id="question" tabindex="-1" autofocus>
     if @is_check {
-      "Radio check {game.round.checks_done() + 1} of {game.round.checks.size}"
+      "Radio check {game.round.checks_done() + 1} of {game.round.check_times.size}"
     } else {
       "Is everyone back aboard?"
     }
@@ -25,7 +25,7 @@ pub view Question() {
     }
   </p>
   <form on.submit={game.submit()}>
-    for row, tower in game.outing.castle.towers key row { <CountRow row={row} tower={tower}/> }
+    for row, tower in game.visit.castle.towers key row { <CountRow row={row} tower={tower}/> }
     <p class="reading" role="status" class.danger={game.reading is :too_many(_)}>
       match game.reading {
         :unfinished => "Pick or type a number for every tower."

@@ -6,17 +6,20 @@ import ../rules/stretch { Stretch }
 import ./diagnosis { Suspects }
 
 pub view Stretches() {
-  for index, part in game.stretches key index { <Account number={index + 1} part={part}/> }
+  for index, stretch in game.stretches key index { <Account number={index + 1} stretch={stretch}/> }
 }
 
-view Account(number: Int, part: Stretch) {
-  live finding = slips.explain(game.outing, part)
+view Account(number: Int, stretch: Stretch) {
+  live finding = slips.explain(game.visit, stretch)
   live is_last = number == game.stretches.size
   live start = if number == 1 { "empty towers" } else { "your count at check {number - 1}" }
 
   <section id="stretch-{number}">
-    <h3>"Stretch {number} " <small>"crossings {part.first + 1} to {part.end}"</small></h3>
-    <Comparison part={part} occasion={if @is_last { "At the bus" } else { "Check {number}" }}/>
+    <h3>"Stretch {number} " <small>"crossings {stretch.first + 1} to {stretch.end}"</small></h3>
+    <Comparison
+      stretch={stretch}
+      occasion={if @is_last { "At the bus" } else { "Check {number}" }}
+    />
     <p class="finding">
       match @finding {
         :right => <strong class="right"><Icon name={icons.check}/> "Right."</strong>
@@ -42,8 +45,8 @@ view Account(number: Int, part: Stretch) {
 }
 
 // The closing count, as it was given and as it really was.
-view Comparison(part: Stretch, occasion: Str) {
-  live towers = game.outing.castle.towers
+view Comparison(stretch: Stretch, occasion: Str) {
+  live towers = game.visit.castle.towers
 
   <table>
     <thead>
@@ -58,13 +61,13 @@ view Comparison(part: Stretch, occasion: Str) {
       <tr class="given">
         <th scope="row">"You said"</th>
         for tower in @towers {
-          said = part.closing.at(tower)
-          <td><span class.mistaken={said != part.really(game.outing, tower)}>"{said}"</span></td>
+          said = stretch.closing.at(tower)
+          <td><span class.mistaken={said != stretch.really(game.visit, tower)}>"{said}"</span></td>
         }
       </tr>
       <tr class="really">
         <th scope="row">"Really"</th>
-        for tower in @towers { <td>"{part.really(game.outing, tower)}"</td> }
+        for tower in @towers { <td>"{stretch.really(game.visit, tower)}"</td> }
       </tr>
     </tbody>
   </table>

@@ -12,11 +12,11 @@ import ./stretches { Stretches }
 
 // The heading takes the focus, so that a second press of Enter doesn't skip past the result.
 pub view Verdict(said: Answer) {
-  live outing = game.outing
-  live towers = @outing.castle.towers
-  live right = @towers.count(tower => said.at(tower) == @outing.remaining(tower))
-  live aboard = @outing.remaining(:lawn)
-  live is_perfect = said.is_right(@outing)
+  live visit = game.visit
+  live towers = @visit.castle.towers
+  live right = @towers.count(tower => said.at(tower) == @visit.remaining(tower))
+  live aboard = @visit.remaining(:lawn)
+  live is_perfect = said.is_right(@visit)
 
   <h2 tabindex="-1" autofocus>
     if @is_perfect { "All accounted for!" } else { "{@right} of {@towers.size} towers right" }
@@ -27,11 +27,11 @@ pub view Verdict(said: Answer) {
     <p class="unsaved" role="alert">"Your stars couldn’t be saved on this device."</p>
   }
   <p class="total">
-    "{@outing.group - @aboard} still indoors and {@aboard} on the bus make {@outing.group}."
+    "{@visit.group - @aboard} still indoors and {@aboard} on the bus make {@visit.group}."
   </p>
   <ul class="marks">
     for tower in @towers {
-      <Mark tower={tower} really={@outing.remaining(tower)} said={said.at(tower)}/>
+      <Mark tower={tower} really={@visit.remaining(tower)} said={said.at(tower)}/>
     }
   </ul>
   if @is_perfect { <Reward/> }

@@ -25,7 +25,7 @@ pub view Watching() {
 // The crossings that are under way. A screen reader is always told of them.
 view CallOuts() {
   <div class="call-outs" class.sr-only={not game.calls_out} role="log">
-    for index, crossing in game.outing.crossings
+    for index, crossing in game.visit.crossings
         if crossing.is_under_way(game.round.time)
         key index {
       <p class="place-{crossing.to.name}">{words.describe(crossing)}</p>

@@ -9,7 +9,7 @@ import ../words
 
 const lane_height = 22
 
-live lanes: List<Place> = [Place.lawn] + game.outing.castle.towers
+live lanes: List<Place> = [Place.lawn] + game.visit.castle.towers
 
 pub view Chart() {
   <div class="chart" style.--lane="{lane_height}px">
@@ -19,18 +19,18 @@ pub view Chart() {
         <span class="place-{place.name}"><Emblem place={place}/>{place.title}</span>
       }
     </div>
-    for index, crossing in game.outing.crossings key index {
+    for index, crossing in game.visit.crossings key index {
       <Column index={index} crossing={crossing}/>
-      if game.timetable.checks.find_where(check => check.after == index + 1) is some(check) {
-        <CheckColumn number={check + 1} part={game.stretches[check]}/>
+      if game.schedule.checks.find_where(check => check.after == index + 1) is some(check) {
+        <CheckColumn number={check + 1} stretch={game.stretches[check]}/>
       }
     }
   </div>
 }
 
 view Column(index: Int, crossing: Crossing) {
-  live so_far: List<Crossing> = game.outing.crossings[..index + 1]
-  live counts = @lanes.map(place => (place, tally(game.outing.group, @so_far, place)))
+  live so_far: List<Crossing> = game.visit.crossings[..index + 1]
+  live counts = @lanes.map(place => (place, tally(game.visit.group, @so_far, place)))
   live spoken_counts = @counts.map(((place, count)) => "{place.title} {count}").join(", ")
 
   <button
@@ -53,13 +53,15 @@ view Column(index: Int, crossing: Crossing) {
   </button>
 }
 
-view CheckColumn(number: Int, part: Stretch) {
-  live counts = game.outing.castle.towers.map(tower => (tower, part.closing.at(tower)))
+view CheckColumn(number: Int, stretch: Stretch) {
+  live counts = game.visit.castle.towers.map(tower => (tower, stretch.closing.at(tower)))
   live spoken_counts = @counts.map(((tower, said)) => {
     "{tower.title} {said}{if is_wrong(tower) { " (wrong)" } else { "" }}"
   })
 
-  fn is_wrong(tower: Place) -> Bool { part.closing.at(tower) != part.really(game.outing, tower) }
+  fn is_wrong(tower: Place) -> Bool {
+    stretch.closing.at(tower) != stretch.really(game.visit, tower)
+  }
 
   <div
     class="check"

@@ -7,7 +7,7 @@ import ./chart { Chart }
 const arrow_step = 200
 
 pub view Replay() {
-  live census = take_census(game.outing, game.round.time)
+  live census = take_census(game.visit, game.round.time)
   live is_running = game.round.is_running()
 
   <section class="replay" aria-label="Replay">
@@ -40,7 +40,7 @@ pub view Replay() {
       />
       <p class="head-count">
         <span class="census">
-          "{@census.indoors()} indoors + {@census.outdoors()} outdoors = {game.outing.group}"
+          "{@census.indoors()} indoors + {@census.outdoors()} outdoors = {game.visit.group}"
         </span>
         <small class="walking">
           if @census.walking == 0 {

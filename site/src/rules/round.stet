@@ -12,7 +12,7 @@ pub type Phase = briefing | watching | checking | asking | reviewing(Answer)
 pub type Round {
   pub readonly length: Time,
   // When the driver radios in.
-  pub readonly checks: List<Time>,
+  pub readonly check_times: List<Time>,
   pub readonly phase: Phase,
   pub readonly time: Time,
   // Where the clock will stop. It's none while it's stopped.
@@ -20,32 +20,36 @@ pub type Round {
   // What was said at the checks so far. It's private, so that no view can show it early.
   reports: List<Answer>,
 }
-  claim @time <= @length and are_in_order(@checks, @length) and @reports.size <= @checks.size
+  claim @time <= @length
+    and are_in_order(@check_times, @length)
+    and @reports.size <= @check_times.size
   claim if @runs_until is some(stop) { @time <= stop <= @length }
   // The count begins at the beginning, and the question comes only after the end.
   claim if @phase == :briefing { @time == 0 and @runs_until is none and @reports.is_empty() }
   claim if @phase == :watching { @runs_until is none or @runs_until == @next_stop() }
   claim if @phase == :asking { @time == @length and @runs_until is none }
   // The clock never passes a check that hasn't had its count, and waits at just that time.
-  claim every check in @checks[@reports.size..] { @phase is :reviewing(_) or @time <= check }
-  claim if @phase == :checking { @checks.get(@reports.size) == @time and @runs_until is none }
-  claim if @phase is :asking | :reviewing(_) { @reports.size == @checks.size }
+  claim every due in @check_times[@reports.size..] { @phase is :reviewing(_) or @time <= due }
+  claim if @phase == :checking {
+    @check_times.get(@reports.size) == @time and @runs_until is none
+  }
+  claim if @phase is :asking | :reviewing(_) { @reports.size == @check_times.size }
 
-fn are_in_order(checks: [Time], length: Time) -> Bool {
-  checks.all(check => check < length) and checks.is_sorted()
+fn are_in_order(check_times: [Time], length: Time) -> Bool {
+  check_times.all(due => due < length) and check_times.is_sorted()
 }
 
-pub fn Round.new(length: Time, take checks: List<Time> = []) -> Round {
-  require are_in_order(checks, length)
-  claim result.length == length and result.checks == checks and result.phase == :briefing
+pub fn Round.new(length: Time, take check_times: List<Time> = []) -> Round {
+  require are_in_order(check_times, length)
+  claim result.length == length and result.check_times == check_times and result.phase == :briefing
 
-  Round { length, checks, phase: :briefing, time: 0, runs_until: none, reports: [] }
+  Round { length, check_times, phase: :briefing, time: 0, runs_until: none, reports: [] }
 }
 
 pub fn Round.checks_done(self) -> Int { @reports.size }
 
 // The next check that's waiting for its count, or else the end.
-fn Round.next_stop(self) -> Time { @checks.get(@reports.size) else @length }
+fn Round.next_stop(self) -> Time { @check_times.get(@reports.size) else @length }
 
 // The count that closed each stretch, with the answer last.
 pub fn Round.counts_given(self) -> List<Answer> {
@@ -89,7 +93,7 @@ pub fn Round.play(edit self) {
 }
 
 spec fn is_same_go(a: Round, b: Round) -> Bool {
-  a.length == b.length and a.checks == b.checks and a.reports == b.reports
+  a.length == b.length and a.check_times == b.check_times and a.reports == b.reports
 }
 
 pub fn Round.pause(edit self) {
@@ -116,7 +120,7 @@ pub fn Round.advance(edit self, elapsed: Int) {
     @phase
       == if @time == @length {
         :asking
-      } else if @checks.get(@reports.size) == @time {
+      } else if @check_times.get(@reports.size) == @time {
         :checking
       } else {
         :watching
@@ -145,10 +149,10 @@ pub fn Round.report(edit self, count: Answer) -> Bool {
     identical(self, old self)
   }
 
-  claim @time == old @time and @length == old @length and @checks == old @checks
+  claim @time == old @time and @length == old @length and @check_times == old @check_times
 
   if @phase != :checking { return false }
-  @runs_until = @checks.get(@reports.size + 1) else @length
+  @runs_until = @check_times.get(@reports.size + 1) else @length
   @reports.push(count)
   @phase = :watching
   true

@@ -34,7 +34,7 @@ test "a replay plays the part that's asked for, and starts over from its end" {
 test "a round waits at each check until it's given a count, and its replay doesn't" {
   first = Answer.of(5, [1, 0, 0, 0]) else panic("that fits the group")
   second = Answer.of(5, [0, 3, 0, 0]) else panic("that fits the group")
-  var go = Round(190, checks: [50, 120])
+  var go = Round(190, check_times: [50, 120])
   go.play()
   expect not go.report(first)
   for (time, count) in [(50, first), (120, second)] {

@@ -76,22 +76,22 @@ spec fn is_same_walk(a: Crossing, b: Crossing) -> Bool {
 
 // A check is a fair question. Until the next party sets off, nobody is crossing, the bus hasn't
 // come, and each place holds just what the crossings before it add up to.
-pub proof fn all_is_still(timetable: Schedule, check: Check, time: Int) {
-  require timetable.checks.has(check) and check.time <= time < check.time + 1000
+pub proof fn all_is_still(schedule: Schedule, check: Check, time: Int) {
+  require schedule.checks.has(check) and check.time <= time < check.time + 1000
 
-  spec outing = timetable.visit
-  claim every tourist: Int { outing.locate(tourist, time) is :at(_) }
-  claim time < outing.finishes
+  spec visit = schedule.visit
+  claim every tourist: Int { visit.locate(tourist, time) is :at(_) }
+  claim time < visit.finishes
   claim every place: Place {
-    tally_at(outing.group, outing.crossings, place, time)
-      == tally(outing.group, outing.crossings[..check.after], place)
+    tally_at(visit.group, visit.crossings, place, time)
+      == tally(visit.group, visit.crossings[..check.after], place)
   }
 
   prove every place: Place {
-    tally_at(outing.group, outing.crossings, place, time)
-      == tally(outing.group, outing.crossings[..check.after], place)
+    tally_at(visit.group, visit.crossings, place, time)
+      == tally(visit.group, visit.crossings[..check.after], place)
   } by {
-    only_earlier_ones_count(outing.group, outing.crossings, check.after, place, time)
+    only_earlier_ones_count(visit.group, visit.crossings, check.after, place, time)
   }
 }
 

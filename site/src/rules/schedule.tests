@@ -4,9 +4,9 @@ import ../tour/week { Day }
 
 // helpers.tests lists this group's crossings as they're planned.
 test "a check comes as the last walker arrives, and the next stretch follows a second later" {
-  held = Schedule.with_checks(planner.plan(:thursday, 1))
-  expect held.checks == [Check { after: 3, time: 11356 }, Check { after: 7, time: 26131 }]
-  expect held.visit.crossings.map(next => next.starts)
+  schedule = Schedule.with_checks(planner.plan(:thursday, 1))
+  expect schedule.checks == [Check { after: 3, time: 11356 }, Check { after: 7, time: 26131 }]
+  expect schedule.visit.crossings.map(next => next.starts)
     == [700, 4715, 6161, 12356, 15253, 20488, 21196, 27131, 31414, 32464, 35136]
 }
 
@@ -20,11 +20,11 @@ test "the checks follow a third and two thirds of each day's crossings, rounded 
 
 test "any visit can wait for its checks, and no longer than it has to" (day: Day, seed: u32) {
   planned = planner.plan(day, seed)
-  held = Schedule.with_checks(planned)
-  expect held.visit.last_places == planned.last_places
-  for check in held.checks {
-    expect held.visit.crossings[..check.after].map(next => next.ends).max() == check.time
-    wait = held.visit.crossings[check.after].starts - check.time
+  schedule = Schedule.with_checks(planned)
+  expect schedule.visit.last_places == planned.last_places
+  for check in schedule.checks {
+    expect schedule.visit.crossings[..check.after].map(next => next.ends).max() == check.time
+    wait = schedule.visit.crossings[check.after].starts - check.time
     for pace in Pace.all { expect 500.0 <= F64(wait) / pace.speed <= 1000.0 }
   }
 }

@@ -18,19 +18,22 @@ pub fn Finding.slips(self) -> List<Slip> {
   if self is :slipped(found) { found } else { [] }
 }
 
-pub fn explain(visit: Visit, part: Stretch) -> Finding {
-  require part.end <= visit.crossings.size
+pub fn explain(visit: Visit, stretch: Stretch) -> Finding {
+  require stretch.end <= visit.crossings.size
 
   // Nobody who was right is told that they slipped, whatever they said before.
-  claim (result == :right) == part.is_right(visit)
-  claim (result == :carried) == (not part.is_right(visit) and is_counted_correctly(visit, part))
+  claim (result == :right) == stretch.is_right(visit)
+  claim (result == :carried)
+    == (not stretch.is_right(visit) and is_counted_correctly(visit, stretch))
 
   // Otherwise, a slip is offered exactly when it alone leads from the one count to the other.
-  claim every slip in result.slips() { leads_to(visit, part, slip) }
-  claim if not part.is_right(visit) {
-    every index in part.first..part.end {
+  claim every slip in result.slips() { leads_to(visit, stretch, slip) }
+  claim if not stretch.is_right(visit) {
+    every index in stretch.first..stretch.end {
       every kind: SlipKind {
-        if leads_to(visit, part, Slip { index, kind }) { result.slips().has(Slip { index, kind }) }
+        if leads_to(visit, stretch, Slip { index, kind }) {
+          result.slips().has(Slip { index, kind })
+        }
       }
     }
   }
@@ -40,28 +43,33 @@ pub fn explain(visit: Visit, part: Stretch) -> Finding {
     not found.is_empty() and every i in 1..found.size { found[i - 1].index < found[i].index }
   }
 
-  if part.is_right(visit) { return :right }
-  if Place.all.all(place => part.new_error(visit, place) == 0) { return :carried }
+  if stretch.is_right(visit) { return :right }
+  if Place.all.all(place => stretch.new_error(visit, place) == 0) { return :carried }
 
-  found = fitting_slips(visit, part)
+  found = fitting_slips(visit, stretch)
   if found.is_empty() { :unexplained } else { :slipped(found) }
 }
 
 // Those of the `listed` slips that explain the final answer, earliest first. A slip that explains
 // its own stretch may account for only part of the final error, or have been put right since.
-pub fn explain_answer(visit: Visit, said: Answer, parts: [Stretch], listed: [Slip]) -> List<Slip> {
-  require parts.all(part => part.end <= visit.crossings.size)
+pub fn explain_answer(
+  visit: Visit,
+  said: Answer,
+  stretches: [Stretch],
+  listed: [Slip],
+) -> List<Slip> {
+  require stretches.all(stretch => stretch.end <= visit.crossings.size)
   claim every slip in result {
     listed.has(slip) and leads_to(visit, whole_go(visit, said), slip)
   }
 
   // Nobody is sent to study a crossing after which they gave a true count.
-  claim every slip in result { not was_right_after(visit, parts, slip.index) }
+  claim every slip in result { not was_right_after(visit, stretches, slip.index) }
 
   claim if not said.is_right(visit) {
     every slip in listed {
       if leads_to(visit, whole_go(visit, said), slip)
-          and not was_right_after(visit, parts, slip.index) {
+          and not was_right_after(visit, stretches, slip.index) {
         result.has(slip)
       }
     }
@@ -80,14 +88,14 @@ pub fn explain_answer(visit: Visit, said: Answer, parts: [Stretch], listed: [Sli
     }
   }
 
-  fitting.filter(slip => listed.has(slip) and not is_put_right(visit, parts, slip))
+  fitting.filter(slip => listed.has(slip) and not is_put_right(visit, stretches, slip))
 }
 
-fn is_put_right(visit: Visit, parts: [Stretch], slip: Slip) -> Bool {
-  require parts.all(part => part.end <= visit.crossings.size)
-  claim result == was_right_after(visit, parts, slip.index)
+fn is_put_right(visit: Visit, stretches: [Stretch], slip: Slip) -> Bool {
+  require stretches.all(stretch => stretch.end <= visit.crossings.size)
+  claim result == was_right_after(visit, stretches, slip.index)
 
-  parts.any(part => slip.index < part.end and part.is_right(visit))
+  stretches.any(stretch => slip.index < stretch.end and stretch.is_right(visit))
 }
 
 fn whole_go(visit: Visit, said: Answer) -> Stretch {
@@ -101,32 +109,32 @@ fn whole_go(visit: Visit, said: Answer) -> Stretch {
 }
 
 // Crossings that look alike give the same error, so there may be several.
-fn fitting_slips(visit: Visit, part: Stretch) -> List<Slip> {
-  require part.end <= visit.crossings.size
-  claim every slip in result { leads_to(visit, part, slip) }
+fn fitting_slips(visit: Visit, stretch: Stretch) -> List<Slip> {
+  require stretch.end <= visit.crossings.size
+  claim every slip in result { leads_to(visit, stretch, slip) }
   claim every i in 1..result.size { result[i - 1].index < result[i].index }
-  claim every index in part.first..part.end {
+  claim every index in stretch.first..stretch.end {
     every kind: SlipKind {
-      if leads_to(visit, part, Slip { index, kind }) { result.has(Slip { index, kind }) }
+      if leads_to(visit, stretch, Slip { index, kind }) { result.has(Slip { index, kind }) }
     }
   }
 
   var found = List<Slip>()
-  for index in part.first..part.end {
-    if slip_at(visit, part, index) is some(kind) { found.push(Slip { index, kind }) }
+  for index in stretch.first..stretch.end {
+    if slip_at(visit, stretch, index) is some(kind) { found.push(Slip { index, kind }) }
   }
 
   found
 }
 
 // Each kind of slip at a crossing gives a different error, so at most one fits.
-fn slip_at(visit: Visit, part: Stretch, index: Int) -> SlipKind? {
-  require part.first <= index < part.end <= visit.crossings.size
+fn slip_at(visit: Visit, stretch: Stretch, index: Int) -> SlipKind? {
+  require stretch.first <= index < stretch.end <= visit.crossings.size
   claim every kind: SlipKind {
-    (result == kind) == leads_to(visit, part, Slip { index, kind })
+    (result == kind) == leads_to(visit, stretch, Slip { index, kind })
   }
 
-  SlipKind.all.first_where(kind => accounts_for(visit, part, Slip { index, kind }))
+  SlipKind.all.first_where(kind => accounts_for(visit, stretch, Slip { index, kind }))
 }
 
 // How many tourists someone who made this slip believes went the crossing's way.
@@ -140,48 +148,48 @@ pub fn SlipKind.heads_counted(self, crossing: Crossing) -> Int {
 }
 
 // A slip leaves the crossing's two ends wrong by the same number, and every other place right.
-fn accounts_for(visit: Visit, part: Stretch, slip: Slip) -> Bool {
-  require part.first <= slip.index < part.end <= visit.crossings.size
-  claim result == leads_to(visit, part, slip)
+fn accounts_for(visit: Visit, stretch: Stretch, slip: Slip) -> Bool {
+  require stretch.first <= slip.index < stretch.end <= visit.crossings.size
+  claim result == leads_to(visit, stretch, slip)
 
   crossing = visit.crossings[slip.index]
   if slip.kind is :one_fewer | :one_more and crossing.party.size < 2 { return false }
   extra = slip.kind.heads_counted(crossing) - crossing.party.size
   Place.all.all(place => {
     error = if place == crossing.to { extra } else if place == crossing.from { -extra } else { 0 }
-    part.new_error(visit, place) == error
+    stretch.new_error(visit, place) == error
   })
 }
 
 // Whether any count that was given after this crossing was the true one.
-spec fn was_right_after(visit: Visit, parts: [Stretch], index: Int) -> Bool {
-  any part in parts {
-    index < part.end <= visit.crossings.size and every place: Place {
-      part.closing.at(place) == tally(visit.group, visit.crossings[..part.end], place)
+spec fn was_right_after(visit: Visit, stretches: [Stretch], index: Int) -> Bool {
+  any stretch in stretches {
+    index < stretch.end <= visit.crossings.size and every place: Place {
+      stretch.closing.at(place) == tally(visit.group, visit.crossings[..stretch.end], place)
     }
   }
 }
 
-spec fn is_counted_correctly(visit: Visit, part: Stretch) -> Bool {
-  require part.end <= visit.crossings.size
+spec fn is_counted_correctly(visit: Visit, stretch: Stretch) -> Bool {
+  require stretch.end <= visit.crossings.size
 
   every place: Place {
-    part.previous.at(place) + change(visit.crossings[part.first..part.end], place)
-      == part.closing.at(place)
+    stretch.previous.at(place) + change(visit.crossings[stretch.first..stretch.end], place)
+      == stretch.closing.at(place)
   }
 }
 
 // Whether someone who counted on from their previous count, with this slip and no other, would
 // reach their closing count for every place.
-spec fn leads_to(visit: Visit, part: Stretch, slip: Slip) -> Bool {
-  part.first <= slip.index < part.end <= visit.crossings.size
+spec fn leads_to(visit: Visit, stretch: Stretch, slip: Slip) -> Bool {
+  stretch.first <= slip.index < stretch.end <= visit.crossings.size
     and (slip.kind is :missed | :reversed or visit.crossings[slip.index].party.size >= 2)
     and every place: Place {
-      part.previous.at(place)
-          + change(visit.crossings[part.first..slip.index], place)
+      stretch.previous.at(place)
+          + change(visit.crossings[stretch.first..slip.index], place)
           + as_noticed(visit.crossings[slip.index], slip.kind, place)
-          + change(visit.crossings[slip.index + 1..part.end], place)
-        == part.closing.at(place)
+          + change(visit.crossings[slip.index + 1..stretch.end], place)
+        == stretch.closing.at(place)
     }
 }
 
@@ -215,13 +223,13 @@ pub proof fn a_whole_go_is_judged_as_it_is_marked(visit: Visit, said: Answer) {
 
 // A slip is never blamed on a stretch that was counted correctly, and nobody is told that they only
 // carried a mistake if they had none to carry.
-pub proof fn blame_falls_where_the_count_went_wrong(visit: Visit, part: Stretch) {
-  require part.end <= visit.crossings.size
+pub proof fn blame_falls_where_the_count_went_wrong(visit: Visit, stretch: Stretch) {
+  require stretch.end <= visit.crossings.size
 
   spec was_right = every place: Place {
-    part.previous.at(place) == tally(visit.group, visit.crossings[..part.first], place)
+    stretch.previous.at(place) == tally(visit.group, visit.crossings[..stretch.first], place)
   }
 
-  claim if is_counted_correctly(visit, part) { explain(visit, part).slips().is_empty() }
-  claim if was_right { explain(visit, part) != :carried }
+  claim if is_counted_correctly(visit, stretch) { explain(visit, stretch).slips().is_empty() }
+  claim if was_right { explain(visit, stretch) != :carried }
 }

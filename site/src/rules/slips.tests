@@ -11,7 +11,7 @@ fn sample() -> Visit {
     Route { a: :rose, b: :sun },
     Route { a: :sun, b: :fern },
   ]
-  var day_out =
+  var visit =
     Visit(Castle { name: "Test", towers: [:rose, :sun, :fern], tall_towers: [], routes }, 10)
   moves: List<(Place, Place, crossing.Party)> = [
     (:lawn, :rose, [0, 1, 2, 3, 4, 5, 6, 7]),
@@ -23,10 +23,10 @@ fn sample() -> Visit {
   ]
   for index, (from, to, party) in moves {
     starts = index * 3000
-    expect day_out.send(Crossing { from, to, party, starts, ends: starts + 2000 })
+    expect visit.send(Crossing { from, to, party, starts, ends: starts + 2000 })
   }
 
-  day_out
+  visit
 }
 
 fn slips_for(rose: Digit, sun: Digit, fern: Digit) -> List<(Int, SlipKind)> {
@@ -65,11 +65,11 @@ test "only a listed slip that accounts for the whole error explains an answer" {
   said = Answer.of(10, [4, 2, 1, 0]) else panic("that's more than the group")
   (early, late) = (Slip { index: 1, kind: :missed }, Slip { index: 4, kind: :missed })
   beside_the_point = [Slip { index: 2, kind: :missed }, Slip { index: 3, kind: :missed }]
-  parts = stretch.stretches(Schedule.without_checks(sample()), [said])
-  expect explain_answer(sample(), said, parts, [late, beside_the_point[0], early, late])
+  stretches = stretch.stretches(Schedule.without_checks(sample()), [said])
+  expect explain_answer(sample(), said, stretches, [late, beside_the_point[0], early, late])
     == [early, late]
-  expect explain_answer(sample(), said, parts, beside_the_point) == []
-  expect explain_answer(sample(), said, parts, []) == []
+  expect explain_answer(sample(), said, stretches, beside_the_point) == []
+  expect explain_answer(sample(), said, stretches, []) == []
 }
 
 test "a crossing that explains only part of the error isn't offered" {
@@ -80,9 +80,9 @@ test "a crossing that explains only part of the error isn't offered" {
 
 // Counts a stretch in one's head, from the previous count. The lawn comes first, and then the
 // towers.
-fn count_on(visit: Visit, part: Stretch, slip: Slip?) -> List<Int> {
-  var heads = Place.all.map(place => part.previous.at(place))
-  for index in part.first..part.end {
+fn count_on(visit: Visit, stretch: Stretch, slip: Slip?) -> List<Int> {
+  var heads = Place.all.map(place => stretch.previous.at(place))
+  for index in stretch.first..stretch.end {
     real = visit.crossings[index]
     var from = real.from, to = real.to, party: Int = real.party.size
     if slip is some(made) and made.index == index {
@@ -113,29 +113,29 @@ test "a player who makes one slip in any stretch is offered it there, and blamed
   position: u8,
   kind: SlipKind,
 ) {
-  timetable = Schedule.with_checks(planner.plan(day, seed))
-  outing = timetable.visit
-  slip = Slip { index: Int(position) % outing.crossings.size, kind }
-  if kind is :one_fewer | :one_more and outing.crossings[slip.index].party.size == 1 { return }
+  schedule = Schedule.with_checks(planner.plan(day, seed))
+  visit = schedule.visit
+  slip = Slip { index: Int(position) % visit.crossings.size, kind }
+  if kind is :one_fewer | :one_more and visit.crossings[slip.index].party.size == 1 { return }
 
   // A player whose count goes below zero can't give it.
-  empty = Answer.empty_towers(outing.group)
+  empty = Answer.empty_towers(visit.group)
   var counts = List<Answer>()
   for end in [day.crossings / 3, day.crossings * 2 / 3, day.crossings] {
     so_far = Stretch { first: 0, end, previous: empty, closing: empty }
-    counts.push(as_answer(outing, count_on(outing, so_far, slip)) else return)
+    counts.push(as_answer(visit, count_on(visit, so_far, slip)) else return)
   }
 
-  for part in stretch.stretches(timetable, counts) {
-    finding = explain(outing, part)
-    if slip.index >= part.end {
+  for stretch in stretch.stretches(schedule, counts) {
+    finding = explain(visit, stretch)
+    if slip.index >= stretch.end {
       expect finding == :right
-    } else if slip.index < part.first {
+    } else if slip.index < stretch.first {
       expect finding == :carried
     } else {
-      closing = Place.all.map(place => part.closing.at(place))
+      closing = Place.all.map(place => stretch.closing.at(place))
       expect finding.slips().has(slip)
-      expect finding.slips().all(other => count_on(outing, part, other) == closing)
+      expect finding.slips().all(other => count_on(visit, stretch, other) == closing)
     }
   }
 }
@@ -146,35 +146,35 @@ test "the slips that explain an answer are the listed ones that give it, with no
   mistakes: [(u8, SlipKind?); 3],
   recovers: Bool,
 ) {
-  timetable = Schedule.with_checks(planner.plan(day, seed))
-  outing = timetable.visit
-  empty = Answer.empty_towers(outing.group)
+  schedule = Schedule.with_checks(planner.plan(day, seed))
+  visit = schedule.visit
+  empty = Answer.empty_towers(visit.group)
 
   // The player counts on from their own numbers, and may slip once in each stretch.
   ends = [0, day.crossings / 3, day.crossings * 2 / 3, day.crossings]
   var counts = List<Answer>()
   for i, (position, made) in mistakes {
     previous = counts.last() else empty
-    part = Stretch { first: ends[i], end: ends[i + 1], previous, closing: empty }
-    index = part.first + Int(position) % (part.end - part.first)
-    heads = count_on(outing, part, made.map(kind => Slip { index, kind }))
-    counts.push(as_answer(outing, heads) else previous)
+    stretch = Stretch { first: ends[i], end: ends[i + 1], previous, closing: empty }
+    index = stretch.first + Int(position) % (stretch.end - stretch.first)
+    heads = count_on(visit, stretch, made.map(kind => Slip { index, kind }))
+    counts.push(as_answer(visit, heads) else previous)
   }
 
   truths = ends[1..].map(end => {
     so_far = Stretch { first: 0, end, previous: empty, closing: empty }
-    as_answer(outing, count_on(outing, so_far, none)) else panic("the truth fits the sheet")
+    as_answer(visit, count_on(visit, so_far, none)) else panic("the truth fits the sheet")
   })
 
   // Or they're right at the second check, whatever they say before and after it.
   if recovers { counts[1] = truths[1] }
 
   said = counts[2]
-  parts = stretch.stretches(timetable, counts)
-  listed = parts.flat_map(part => explain(outing, part).slips())
+  stretches = stretch.stretches(schedule, counts)
+  listed = stretches.flat_map(stretch => explain(visit, stretch).slips())
   whole = Stretch { first: 0, end: day.crossings, previous: empty, closing: said }
-  expect explain_answer(outing, said, parts, listed) == listed.filter(
-    slip => count_on(outing, whole, slip) == Place.all.map(place => said.at(place))
+  expect explain_answer(visit, said, stretches, listed) == listed.filter(
+    slip => count_on(visit, whole, slip) == Place.all.map(place => said.at(place))
       and [0, 1].all(check => slip.index >= ends[check + 1] or counts[check] != truths[check])
   )
 }

@@ -9,34 +9,34 @@ import ./visit { Visit }
 pub data Stretch { first: Size, end: Size, previous: Answer, closing: Answer } where first <= end
 
 // `counts` has what was said at each check, and then the final answer.
-pub fn stretches(timetable: Schedule, counts: [Answer]) -> List<Stretch> {
-  require counts.size == timetable.checks.size + 1
+pub fn stretches(schedule: Schedule, counts: [Answer]) -> List<Stretch> {
+  require counts.size == schedule.checks.size + 1
 
   // Each runs to its check, or to the end of the visit, and has the count that was given there.
-  claim result.size == counts.size and every i, part in result {
-    part.closing == counts[i]
-      and part.end
-        == if i < timetable.checks.size {
-          timetable.checks[i].after
+  claim result.size == counts.size and every i, stretch in result {
+    stretch.closing == counts[i]
+      and stretch.end
+        == if i < schedule.checks.size {
+          schedule.checks[i].after
         } else {
-          timetable.visit.crossings.size
+          schedule.visit.crossings.size
         }
   }
 
   // The first starts from empty towers, and each of the others takes up where the last left off.
   claim result[0].first == 0 and every place: Place {
-    result[0].previous.at(place) == if place == :lawn { timetable.visit.group } else { 0 }
+    result[0].previous.at(place) == if place == :lawn { schedule.visit.group } else { 0 }
   }
 
   claim every i in 1..result.size {
     result[i].first == result[i - 1].end and result[i].previous == result[i - 1].closing
   }
 
-  (outing, checks) = (timetable.visit, timetable.checks)
+  (visit, checks) = (schedule.visit, schedule.checks)
   List.filled_by(counts.size, i => Stretch {
     first: if i == 0 { 0 } else { checks[i - 1].after },
-    end: if i < checks.size { checks[i].after } else { outing.crossings.size },
-    previous: if i == 0 { Answer.empty_towers(outing.group) } else { counts[i - 1] },
+    end: if i < checks.size { checks[i].after } else { visit.crossings.size },
+    previous: if i == 0 { Answer.empty_towers(visit.group) } else { counts[i - 1] },
     closing: counts[i],
   })
 }

@@ -3,8 +3,8 @@ import ./people { Head }
 import ./staging
 
 // Everyone has a seat of their own, two to a window, so the stragglers leave gaps.
-pub view Bus(outing: Visit, time: Int) {
-  offset = staging.bus_offset(outing, time) else return
+pub view Bus(visit: Visit, time: Int) {
+  offset = staging.bus_offset(visit, time) else return
 
   <g class="bus" transform="translate({offset.to_fixed(1)} 634)">
     <ellipse class="shadow" cy="10" rx="190" ry="6"/>
@@ -17,7 +17,7 @@ pub view Bus(outing: Visit, time: Int) {
       class="driver"
       d="M 133 -37 a 9 9 0 0 1 5 -9 a 7 7 0 0 1 -3 -9 q 6 -9 13 -2 h 5 l -4 3 a 7 7 0 0 1 -3 8 a 9 9 0 0 1 5 9 Z"
     />
-    for tourist in 0..outing.group if staging.is_aboard(outing, tourist, time) {
+    for tourist in 0..visit.group if staging.is_aboard(visit, tourist, time) {
       <g class="passenger" transform="translate({-155 + tourist / 2 * 48 + tourist % 2 * 21} -46)">
         <Head tourist={tourist}/>
       </g>

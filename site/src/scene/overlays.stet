@@ -6,12 +6,12 @@ import ./layout
 import ./trail { Trail }
 
 // Each tower's count as it stands. When everyone has stopped, a wrong count shows what was said.
-pub view Counts(outing: Visit, time: Int, said: Answer) {
-  live census = take_census(outing, time)
-  live is_over = time >= outing.finishes
+pub view Counts(visit: Visit, time: Int, said: Answer) {
+  live census = take_census(visit, time)
+  live is_over = time >= visit.finishes
 
-  for tower in outing.castle.towers {
-    <g class="place-{tower.name}" transform="translate({layout.room(outing.castle, tower).pair()})">
+  for tower in visit.castle.towers {
+    <g class="place-{tower.name}" transform="translate({layout.room(visit.castle, tower).pair()})">
       <path class="shield" d="M -19 19 h 38 v 20 q 0 14 -19 21 q -19 -7 -19 -21 Z"/>
       <text class="count" y="48">"{@census.at(tower)}"</text>
       if @is_over and said.at(tower) != @census.at(tower) {

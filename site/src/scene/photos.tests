@@ -22,38 +22,36 @@ fn Sighting.line(self) -> Text {
 // Plays one visit from its briefing to its replay. Each line of the result is a Sighting.
 fn photograph(day: Day, width: Int, height: Int, is_dark: Bool = false) -> Text {
   name = "pixels-{day.name}-{width}"
-  outing = planner.plan(day, 2)
+  visit = planner.plan(day, 2)
   tab = open_at(width, height, "/?day={day.name}&group=2")
   tab.set_dark_mode(is_dark)
   tab.set_frame_rate(5)
 
-  var sightings = watch(tab, outing, name)
-  sightings.append(lift_the_roofs(tab, outing, name))
+  var sightings = watch(tab, visit, name)
+  sightings.append(lift_the_roofs(tab, visit, name))
   sightings.map(sighting => sighting.line()).join("\n")
 }
 
 // Photographs the crowd, someone well on their way along each path and bridge, and the empty
 // castle.
-fn watch(tab: BrowserTab, outing: Visit, name: Str) -> List<Sighting> {
+fn watch(tab: BrowserTab, visit: Visit, name: Str) -> List<Sighting> {
   tab.click("Let them in")
-  lens = Lens.measure(tab, outing.castle)
+  lens = Lens.measure(tab, visit.castle)
   empty = "{name}-empty"
-  var sightings = List<Sighting>(), unseen = outing.castle.routes
+  var sightings = List<Sighting>(), unseen = visit.castle.routes
   while not unseen.is_empty() {
     time = clock(tab)
-    if time >= outing.finishes { panic("nobody was photographed on a path or a bridge") }
+    if time >= visit.finishes { panic("nobody was photographed on a path or a bridge") }
     photo = "{name}-{time}"
-    everyone = poses(outing, time, false)
-    walkers = everyone.filter(pose => is_in_plain_sight(outing.castle, pose, everyone))
+    everyone = poses(visit, time, false)
+    walkers = everyone.filter(pose => is_in_plain_sight(visit.castle, pose, everyone))
     routes_left = unseen.size
-    unseen.retain(
-      route => not walkers.any(pose => is_well_along(outing, pose.tourist, route, time))
-    )
+    unseen.retain(route => not walkers.any(pose => is_well_along(visit, pose.tourist, route, time)))
     if time == 0 or unseen.size < routes_left {
       tab.screenshot(photo)
       for pose in everyone {
         shows = time == 0 or walkers.has(pose)
-        if shows or is_in_a_room(outing.castle, pose) {
+        if shows or is_in_a_room(visit.castle, pose) {
           box = lens.show(figure_box(pose.feet))
           sightings.push(Sighting { tourist: pose.tourist, shows, photo, empty, box })
         }
@@ -65,11 +63,11 @@ fn watch(tab: BrowserTab, outing: Visit, name: Str) -> List<Sighting> {
 
   // The castle may shrink to make room for the question. In the last frames before that, everyone
   // is already indoors or on the bus.
-  wait(Duration.from_ms(timing.whole_visit(outing) - clock(tab)) - 500ms)
+  wait(Duration.from_ms(timing.whole_visit(visit) - clock(tab)) - 500ms)
   tab.set_frame_rate(60)
-  wait(Duration.from_ms(timing.whole_visit(outing) - clock(tab)) - 250ms)
-  while not poses(outing, clock(tab), false).is_empty() { wait(10ms) }
-  retake(tab, outing.castle, lens, empty)
+  wait(Duration.from_ms(timing.whole_visit(visit) - clock(tab)) - 250ms)
+  while not poses(visit, clock(tab), false).is_empty() { wait(10ms) }
+  retake(tab, visit.castle, lens, empty)
   tab.set_frame_rate(5)
   wait(1s)
   sightings
@@ -81,8 +79,8 @@ fn retake(tab: BrowserTab, castle: Castle, lens: Lens, photo: Str) {
   tab.screenshot(photo)
 }
 
-fn is_well_along(outing: Visit, tourist: Int, route: Route, time: Int) -> Bool {
-  :on_the_way(next) = outing.locate(tourist, time) else return false
+fn is_well_along(visit: Visit, tourist: Int, route: Route, time: Int) -> Bool {
+  :on_the_way(next) = visit.locate(tourist, time) else return false
   is_that_route = route == Route { a: next.from, b: next.to }
     or route == Route { a: next.to, b: next.from }
   is_that_route and time >= (next.starts + next.ends) / 2
@@ -96,17 +94,17 @@ fn is_in_a_room(castle: Castle, pose: Pose) -> Bool {
 
 // Photographs the replay's start, when the rooms are empty, and its end, when the stragglers are
 // there.
-fn lift_the_roofs(tab: BrowserTab, outing: Visit, name: Str) -> List<Sighting> {
-  type_keys(tab, "0 ".repeat(outing.castle.towers.size) + "enter")
+fn lift_the_roofs(tab: BrowserTab, visit: Visit, name: Str) -> List<Sighting> {
+  type_keys(tab, "0 ".repeat(visit.castle.towers.size) + "enter")
   wait(2s)
   (photo, empty) = ("{name}-lifted", "{name}-lifted-empty")
   tab.type("Time", "0")
-  lens = Lens.measure(tab, outing.castle)
+  lens = Lens.measure(tab, visit.castle)
   tab.screenshot(empty)
-  tab.type("Time", "{timing.whole_visit(outing)}")
-  retake(tab, outing.castle, lens, photo)
+  tab.type("Time", "{timing.whole_visit(visit)}")
+  retake(tab, visit.castle, lens, photo)
 
-  poses(outing, timing.whole_visit(outing), true).map(pose => {
+  poses(visit, timing.whole_visit(visit), true).map(pose => {
     box = lens.show(figure_box(pose.feet))
     Sighting { tourist: pose.tourist, shows: true, photo, empty, box }
   })

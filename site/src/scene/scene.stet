@@ -10,8 +10,8 @@ import ./overlays { Confetti, Counts, LitTrail }
 import ./people { Figure, Guide }
 import ./staging
 
-pub view Scene(day: Day, outing: Visit, round: Round, spotlit: Crossing?) {
-  live castle = outing.castle
+pub view Scene(day: Day, visit: Visit, round: Round, spotlit: Crossing?) {
+  live castle = visit.castle
   live width = layout.width(@castle)
   live is_open = round.are_roofs_lifted()
 
@@ -29,16 +29,16 @@ pub view Scene(day: Day, outing: Visit, round: Round, spotlit: Crossing?) {
       <LitTrail way={layout.trail(@castle, crossing.from, crossing.to)}/>
     }
     if round.phase is :reviewing(said) {
-      <Counts outing={outing} time={round.time} said={said}/>
+      <Counts visit={visit} time={round.time} said={said}/>
     }
     <Guide/>
-    for pose in staging.poses(outing, round.time, @is_open) {
+    for pose in staging.poses(visit, round.time, @is_open) {
       <Figure pose={pose} is_spotlit={spotlit is some(crossing) and crossing.has(pose.tourist)}/>
     }
     for tower in @castle.towers {
       <Roof castle={@castle} tower={tower} is_lifted={@is_open}/>
     }
-    <Bus outing={outing} time={round.time}/>
-    if round.phase is :reviewing(said) and said.is_right(outing) { <Confetti width={@width}/> }
+    <Bus visit={visit} time={round.time}/>
+    if round.phase is :reviewing(said) and said.is_right(visit) { <Confetti width={@width}/> }
   </svg>
 }

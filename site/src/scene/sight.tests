@@ -41,22 +41,22 @@ pub fn is_in_plain_sight(castle: Castle, pose: Pose, everyone: [Pose]) -> Bool {
 }
 
 // The longest that a tourist is in plain sight without a break, in the visit's milliseconds.
-fn longest_look(outing: Visit, next: Crossing, tourist: Int) -> Int {
+fn longest_look(visit: Visit, next: Crossing, tourist: Int) -> Int {
   var longest = 0, so_far = 0
   for time in next.starts..next.ends by frame {
-    everyone = poses(outing, time, false)
+    everyone = poses(visit, time, false)
     pose = everyone.first_where(one => one.tourist == tourist) else panic("a walker isn't drawn")
-    so_far = if is_in_plain_sight(outing.castle, pose, everyone) { so_far + frame } else { 0 }
+    so_far = if is_in_plain_sight(visit.castle, pose, everyone) { so_far + frame } else { 0 }
     longest = max(longest, so_far)
   }
 
   longest
 }
 
-fn expect_everyone_seen(outing: Visit) {
-  for next in outing.crossings {
+fn expect_everyone_seen(visit: Visit) {
+  for next in visit.crossings {
     for tourist in next.party {
-      look = longest_look(outing, next, tourist)
+      look = longest_look(visit, next, tourist)
 
       // These are the player's milliseconds.
       expect F64(look) / Pace.stroll.speed >= 500.0
@@ -110,15 +110,15 @@ test "figures are drawn where the model has them, and only roofs of its size are
     with test_tabs {
   set_time_limit(120s)
   day = each(Day.all)
-  outing = planner.plan(day, 2)
+  visit = planner.plan(day, 2)
   tab = open_tab("/?day={day.name}&group=2")
   tab.set_frame_rate(5)
-  lens = Lens.measure(tab, outing.castle)
-  roofs = outing.castle.towers.map(tower => lens.show(roof_box(layout.room(outing.castle, tower))))
+  lens = Lens.measure(tab, visit.castle)
+  roofs = visit.castle.towers.map(tower => lens.show(roof_box(layout.room(visit.castle, tower))))
 
   tab.click("Let them in")
   while tab.count(css(".bus")) == 0 {
-    everyone = poses(outing, clock(tab), false)
+    everyone = poses(visit, clock(tab), false)
     expect tab.count(css(".tourist")) == everyone.size
     if not everyone.is_empty() {
       for i, drawn in tab.bounding_boxes(css(".tourist")) {

@@ -18,68 +18,68 @@ pub data Pose {
 }
 
 // One part of a walk.
-data Stretch { trail: Trail, takes: Int, opacity: (F64, F64) = (1.0, 1.0) }
+data Leg { trail: Trail, takes: Int, opacity: (F64, F64) = (1.0, 1.0) }
 
 // The tourists to draw, from the back to the front. Those who are standing under a roof are left
 // out, and everyone else is drawn just once.
-pub fn poses(outing: Visit, time: Int, are_roofs_lifted: Bool) -> List<Pose> {
+pub fn poses(visit: Visit, time: Int, are_roofs_lifted: Bool) -> List<Pose> {
   claim every tourist: Int {
     result.count(pose => pose.tourist == tourist)
-      == Int(0 <= tourist < outing.group and is_on_stage(outing, tourist, time, are_roofs_lifted))
+      == Int(0 <= tourist < visit.group and is_on_stage(visit, tourist, time, are_roofs_lifted))
   }
 
   var found = List<Pose>()
-  for tourist in 0..outing.group {
-    match outing.locate(tourist, time) {
-      :at(:lawn) => if waiting(outing, tourist, time) is some(pose) { found.push(pose) }
+  for tourist in 0..visit.group {
+    match visit.locate(tourist, time) {
+      :at(:lawn) => if waiting(visit, tourist, time) is some(pose) { found.push(pose) }
       :at(_) if not are_roofs_lifted => continue
-      :at(place) => found.push(standing(tourist, layout.spot(outing.castle, place, tourist)))
-      :on_the_way(crossing) => found.push(walking(outing.castle, crossing, tourist, time))
+      :at(place) => found.push(standing(tourist, layout.spot(visit.castle, place, tourist)))
+      :on_the_way(crossing) => found.push(walking(visit.castle, crossing, tourist, time))
     }
   }
 
   found.sorted_by(pose => pose.feet.y.to_int_clamped())
 }
 
-spec fn is_on_stage(outing: Visit, tourist: Int, time: Int, are_roofs_lifted: Bool) -> Bool {
-  match outing.locate(tourist, time) {
+spec fn is_on_stage(visit: Visit, tourist: Int, time: Int, are_roofs_lifted: Bool) -> Bool {
+  match visit.locate(tourist, time) {
     :on_the_way(_) => true
-    :at(:lawn) => not is_aboard(outing, tourist, time)
+    :at(:lawn) => not is_aboard(visit, tourist, time)
     :at(_) => are_roofs_lifted
   }
 }
 
 // The bus's distance along the road from its stop, once it's on its way. It comes only when every
 // crossing is over, so it never hides one.
-pub fn bus_offset(outing: Visit, time: Int) -> F64? {
+pub fn bus_offset(visit: Visit, time: Int) -> F64? {
   claim if result is not none {
-    every crossing in outing.crossings { crossing.ends <= time }
+    every crossing in visit.crossings { crossing.ends <= time }
   }
 
-  if time < outing.finishes { return none }
-  left = 1.0 - min(F64(time - outing.finishes) / F64(timing.bus_approach), 1.0)
+  if time < visit.finishes { return none }
+  left = 1.0 - min(F64(time - visit.finishes) / F64(timing.bus_approach), 1.0)
   -1100.0 * left * left
 }
 
-pub fn is_aboard(outing: Visit, tourist: Int, time: Int) -> Bool {
+pub fn is_aboard(visit: Visit, tourist: Int, time: Int) -> Bool {
   // Nobody boards before every crossing is over, or from inside a tower.
   claim if result {
-    time >= outing.finishes and outing.locate(tourist, time) == :at(:lawn)
+    time >= visit.finishes and visit.locate(tourist, time) == :at(:lawn)
   }
 
-  outing.last_places[tourist] == :lawn and time >= timing.boards(outing, tourist) + timing.boarding
+  visit.last_places[tourist] == :lawn and time >= timing.boards(visit, tourist) + timing.boarding
 }
 
 // Someone on the lawn stands there until the bus has come, and then walks in behind it.
-fn waiting(outing: Visit, tourist: Int, time: Int) -> Pose? {
+fn waiting(visit: Visit, tourist: Int, time: Int) -> Pose? {
   claim match result {
-    some(pose) => pose.tourist == tourist and not is_aboard(outing, tourist, time)
-    none => is_aboard(outing, tourist, time)
+    some(pose) => pose.tourist == tourist and not is_aboard(visit, tourist, time)
+    none => is_aboard(visit, tourist, time)
   }
 
-  if is_aboard(outing, tourist, time) { return none }
-  spot = layout.spot(outing.castle, :lawn, tourist)
-  elapsed = time - timing.boards(outing, tourist)
+  if is_aboard(visit, tourist, time) { return none }
+  spot = layout.spot(visit.castle, :lawn, tourist)
+  elapsed = time - timing.boards(visit, tourist)
   if elapsed < 0 { return standing(tourist, spot) }
   straight(spot, Point { x: spot.x, y: layout.far_lane }, timing.boarding).pose(tourist, elapsed)
 }
@@ -98,15 +98,15 @@ fn walking(castle: Castle, crossing: Crossing, tourist: Int, time: Int) -> Pose 
     return standing(tourist, layout.spot(castle, crossing.from, tourist))
   }
 
-  for stretch in itinerary(castle, crossing.from, crossing.to, tourist) {
-    if elapsed < stretch.takes { return stretch.pose(tourist, elapsed) }
-    elapsed -= stretch.takes
+  for leg in itinerary(castle, crossing.from, crossing.to, tourist) {
+    if elapsed < leg.takes { return leg.pose(tourist, elapsed) }
+    elapsed -= leg.takes
   }
 
   standing(tourist, layout.spot(castle, crossing.to, tourist))
 }
 
-fn Stretch.pose(self, tourist: Int, elapsed: Int) -> Pose {
+fn Leg.pose(self, tourist: Int, elapsed: Int) -> Pose {
   share = F64(elapsed) / F64(@takes)
   Pose {
     tourist,
@@ -117,16 +117,16 @@ fn Stretch.pose(self, tourist: Int, elapsed: Int) -> Pose {
   }
 }
 
-fn itinerary(castle: Castle, from: Place, to: Place, tourist: Int) -> List<Stretch> {
+fn itinerary(castle: Castle, from: Place, to: Place, tourist: Int) -> List<Leg> {
   if to == :lawn {
     way_in = itinerary(castle, to, from, tourist)
-    return way_in.reversed().map(stretch => stretch.reversed())
+    return way_in.reversed().map(leg => leg.reversed())
   }
 
   way = layout.trail(castle, from, to)
   (start, end) = (layout.spot(castle, from, tourist), layout.spot(castle, to, tourist))
   setting_off = straight(start, way.start(), timing.mustering(from))
-  in_the_open = Stretch { trail: way, takes: timing.on_trail(castle, from, to) }
+  in_the_open = Leg { trail: way, takes: timing.on_trail(castle, from, to) }
   if from.is_tower() {
     return [setting_off, in_the_open, straight(way.end(), end, timing.mustering(to))]
   }
@@ -137,15 +137,15 @@ fn itinerary(castle: Castle, from: Place, to: Place, tourist: Int) -> List<Stret
   [
     setting_off,
     in_the_open,
-    Stretch { ..doorway, opacity: (1.0, 0.0) },
-    Stretch { ..stairhead, opacity: (0.0, 1.0) },
+    Leg { ..doorway, opacity: (1.0, 0.0) },
+    Leg { ..stairhead, opacity: (0.0, 1.0) },
   ]
 }
 
-fn straight(start: Point, end: Point, takes: Int) -> Stretch {
-  Stretch { trail: Trail { points: [start, end] }, takes }
+fn straight(start: Point, end: Point, takes: Int) -> Leg {
+  Leg { trail: Trail { points: [start, end] }, takes }
 }
 
-fn Stretch.reversed(self) -> Stretch {
-  Stretch { trail: @trail.reversed(), takes: @takes, opacity: (@opacity.1, @opacity.0) }
+fn Leg.reversed(self) -> Leg {
+  Leg { trail: @trail.reversed(), takes: @takes, opacity: (@opacity.1, @opacity.0) }
 }

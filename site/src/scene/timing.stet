@@ -33,11 +33,11 @@ pub fn whole_crossing(castle: Castle, from: Place, to: Place, party_size: Int) -
 }
 
 // When a tourist who's on the lawn sets off for the bus.
-pub fn boards(outing: Visit, tourist: Int) -> Int { outing.finishes + bus_approach + tourist * 40 }
+pub fn boards(visit: Visit, tourist: Int) -> Int { visit.finishes + bus_approach + tourist * 40 }
 
-pub fn whole_visit(outing: Visit) -> Time {
+pub fn whole_visit(visit: Visit) -> Time {
   // The question doesn't come while anyone is still crossing.
-  claim every crossing in outing.crossings { crossing.ends <= result }
+  claim every crossing in visit.crossings { crossing.ends <= result }
 
-  boards(outing, outing.group) + boarding
+  boards(visit, visit.group) + boarding
 }

@@ -36,9 +36,9 @@ pub fn Trail.length(self) -> F64 {
 pub fn Trail.at(self, share: F64) -> Point {
   var left = share * @length()
   for i in 1..@points.size {
-    stretch = @points[i - 1].distance_to(@points[i])
-    if left < stretch { return @points[i - 1].toward(@points[i], left / stretch) }
-    left -= stretch
+    distance = @points[i - 1].distance_to(@points[i])
+    if left < distance { return @points[i - 1].toward(@points[i], left / distance) }
+    left -= distance
   }
 
   @end()

@@ -1,11 +1,11 @@
 test "a visit is what its day's briefing promises" (day: Day, seed: u32) {
-  outing = plan(day, seed)
-  expect outing.crossings.size == day.crossings
-  expect outing.crossings.map(next => next.party.size).max() == day.largest_party
-  expect is_lively(outing, day)
+  visit = plan(day, seed)
+  expect visit.crossings.size == day.crossings
+  expect visit.crossings.map(next => next.party.size).max() == day.largest_party
+  expect is_lively(visit, day)
 
-  for next in outing.crossings {
-    under_way = outing.crossings.count(other => other.starts <= next.starts < other.ends)
+  for next in visit.crossings {
+    under_way = visit.crossings.count(other => other.starts <= next.starts < other.ends)
     expect under_way <= day.at_once
   }
 }
@@ -43,8 +43,8 @@ test "no one answer is right for most of a day's visits" {
   day = each(Day.all)
   var times_right = Map<List<Int>, Int>()
   for seed in 0..100 {
-    outing = plan(day, seed)
-    times_right.get_or_insert(Place.all.map(place => outing.remaining(place)), 0) += 1
+    visit = plan(day, seed)
+    times_right.get_or_insert(Place.all.map(place => visit.remaining(place)), 0) += 1
   }
 
   expect times_right.all((_, times) => times <= 40)
