@@ -83,8 +83,8 @@ html { scroll-padding-top: calc(min(100.8vw / (var(--stage-ratio)), var(--stage-
       /* The heading takes two lines when it's paused, and the button mustn't move. */
       .watching .paper h2 { display: grid; place-items: center; height: 2.3em; font-size: 1rem; text-align: center }
       .watching label { order: 1; gap: 2px; font-size: 0.75rem }
-      .watching .call-outs:not(.sr-only) { gap: 3px; grid-template-rows: repeat(3, 2.8em); font-size: 0.82rem }
-      .watching .call-outs p { display: grid; align-items: center; padding: 0 5px; line-height: 1.2; white-space: normal }
+      .watching .spelled-out:not(.sr-only) { gap: 3px; grid-template-rows: repeat(3, 2.8em); font-size: 0.82rem }
+      .watching .spelled-out p { display: grid; align-items: center; padding: 0 5px; line-height: 1.2; white-space: normal }
     }
   }
 }
@@ -98,9 +98,9 @@ html { scroll-padding-top: calc(min(100.8vw / (var(--stage-ratio)), var(--stage-
   .spelling-out .paper h2 { font-size: 0.95rem }
   .spelling-out button { grid-area: 1 / 2 / 3; align-self: start; width: 6.5em; min-height: 44px; padding-inline: 0 }
   .spelling-out label { gap: 2px; font-size: 0.75rem; line-height: 1.2 }
-  .spelling-out .call-outs, .spelling-out .tip { grid-column: 1 / 3; margin-top: 8px }
-  .spelling-out .paper .call-outs { gap: 3px; grid-template-rows: repeat(3, clamp(1.6em, 4.6dvh, 2.3em)) }
-  .spelling-out .call-outs p { display: grid; align-items: center; padding-block: 0 }
+  .spelling-out .spelled-out, .spelling-out .tip { grid-column: 1 / 3; margin-top: 8px }
+  .spelling-out .paper .spelled-out { gap: 3px; grid-template-rows: repeat(3, clamp(1.6em, 4.6dvh, 2.3em)) }
+  .spelling-out .spelled-out p { display: grid; align-items: center; padding-block: 0 }
   .spelling-out .tip { font-size: 0.82rem }
 }
 

@@ -40,7 +40,7 @@ view Page() {
     // layouts.css goes by these classes.
     <main
       class.watching={@is_watching}
-      class.spelling-out={@is_watching and game.calls_out}
+      class.spelling-out={@is_watching and game.is_spelling_out}
       class.reviewing={@is_reviewing}
     >
       <Stage/>

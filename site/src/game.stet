@@ -27,7 +27,7 @@ pub live has_save_failed = @saved.has_failed
 pub var day = Day.from_name(router.query("day") else "") else @earned.first_unwon() else Day.sunday
 pub var seed = (router.query("group") else "").to_int() else Random.below(seed_count)
 pub var pace = Pace.stroll
-pub var calls_out = false
+pub var is_spelling_out = false
 pub var has_checks = router.query("radio") == "on"
 live planned = planner.plan(@day, @seed)
 
@@ -49,7 +49,7 @@ pub live stretches = if @round.are_roofs_lifted() {
   []
 }
 
-pub live suspects = @stretches.flat_map(stretch => slips.explain(@visit, stretch).slips())
+pub live listed_slips = @stretches.flat_map(stretch => slips.explain(@visit, stretch).slips())
 
 // The crossing that was last asked for. It's in the spotlight while the replay is at it.
 var last_shown: Int? = none
@@ -94,7 +94,7 @@ pub fn go_again_with_checks() {
   set_checks(true)
 }
 
-pub fn set_calls_out(is_on: Bool) { @calls_out = is_on }
+pub fn set_spelling_out(is_on: Bool) { @is_spelling_out = is_on }
 
 pub fn pause() { @round.pause() }
 

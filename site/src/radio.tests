@@ -85,9 +85,9 @@ test "at every pace, nobody moves for half a second after a check" {
     tab.set_frame_rate(60)
     type_keys(tab, "0 0 0 enter")
     wait(500ms)
-    expect positions(tab) == before and tab.count(css(".call-outs p")) == 0
+    expect positions(tab) == before and tab.count(css(".spelled-out p")) == 0
     wait(600ms)
-    expect positions(tab) != before and tab.count(css(".call-outs p")) == 1
+    expect positions(tab) != before and tab.count(css(".spelled-out p")) == 1
     tab.set_frame_rate(5)
   }
 }

@@ -39,7 +39,7 @@ test "on a phone on its side, the castle is drawn larger while the tourists walk
     expect_narrow_layout(tab)
   }
 
-  expect becomes_true(30s, () => tab.count(css(".call-outs p")) == 3)
+  expect becomes_true(30s, () => tab.count(css(".spelled-out p")) == 3)
   expect_narrow_layout(tab)
 }
 
@@ -69,8 +69,8 @@ test "whichever control plays the replay, the whole castle is in view" {
   type_keys(tab, "4 0 5 2 enter")
   wait(2s)
   controls = [
-    css(".culprit"), css(".suspect"), css(".play"), "Previous crossing", "Next crossing", "Time",
-    css("#crossing-1"), css("#crossing-18"),
+    css(".top-line"), css(".listed-slip"), css(".play"), "Previous crossing", "Next crossing",
+    "Time", css("#crossing-1"), css("#crossing-18"),
   ]
   for (width, height) in window_shapes {
     tab.resize(width, height)

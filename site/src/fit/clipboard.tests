@@ -105,7 +105,7 @@ test "in any upright window, the words are in sight wherever the briefing or a c
 fn read_to_the_next_sheet(tab: BrowserTab, width: Int, height: Int) -> Int {
   var seen = 0, before = List<Text>()
   while tab.count(css("#question")) == 0 {
-    rows = tab.texts(css(".call-outs p"))
+    rows = tab.texts(css(".spelled-out p"))
     if rows != before { expect_walk_to_fit(tab, width, height) }
     for row in rows {
       if before.find(row) is some(at) { _ = before.remove(at) } else { seen += 1 }
@@ -124,14 +124,14 @@ fn expect_walk_to_fit(tab: BrowserTab, width: Int, height: Int) {
   expect encloses(window_box(width, height), stage) and stage.width >= F64(width)
   expect stage.height >= min(F64(width) * 5.0 / 7.0, F64(height) * 0.48) - 0.25
   expect_in_sight(tab, width, height, pause_and_words)
-  expect not tab.overflows_horizontally(css(".call-outs"))
+  expect not tab.overflows_horizontally(css(".spelled-out"))
 }
 
 test "on a laptop, a slip in the third stretch is named in sight" {
   set_time_limit(120s)
   tab = slip_after_the_checks()
-  expect tab.texts(css(".culprit")) == [crossing_8_top_line]
-  expect_in_sight(tab, 1280, 800, ".culprit")
+  expect tab.texts(css(".top-line")) == [crossing_8_top_line]
+  expect_in_sight(tab, 1280, 800, ".top-line")
 }
 
 test "on an upright phone, the slip is named in sight, and Tab and Enter play it" {
@@ -139,9 +139,9 @@ test "on an upright phone, the slip is named in sight, and Tab and Enter play it
   tab = open_at(360, 640, known_group)
   watch_to_the_end(tab)
   type_keys(tab, "1 0 3 enter")
-  expect tab.texts(css(".culprit"))
+  expect tab.texts(css(".top-line"))
     == ["Counting crossing 1 as 1 tourist would explain your answer. So would 3 others."]
-  expect_in_sight(tab, 360, 640, ".culprit")
+  expect_in_sight(tab, 360, 640, ".top-line")
   type_keys(tab, "tab enter")
   expect tab.is_visible("Crossing 1: 2 tourists into Rose")
 }
@@ -151,10 +151,10 @@ test "on a phone on its side, the slip is named in sight, and plays with the who
   tab = open_at(640, 360, "/?day=sunday&group=77&radio=on")
   watch_to_the_first_check(tab)
   give_counts(tab, "1 0 4 2", "3 5 0 2", "2 0 0 7")
-  expect tab.texts(css(".culprit")) == ["Missing crossing 11 would explain your answer."]
-  expect_in_sight(tab, 640, 360, ".culprit")
+  expect tab.texts(css(".top-line")) == ["Missing crossing 11 would explain your answer."]
+  expect_in_sight(tab, 640, 360, ".top-line")
 
-  tab.click(css(".culprit"))
+  tab.click(css(".top-line"))
   wait(2s)
   expect tab.is_visible("Crossing 11: 2 tourists out of Moon")
   expect_to_fit(tab, 640, 360)
@@ -163,7 +163,7 @@ test "on a phone on its side, the slip is named in sight, and plays with the who
 test "the verdict's top line is in sight, however far the sheet was scrolled to answer it" {
   set_time_limit(120s)
   (width, height) = each((1280, 800), (360, 640), (640, 360))
-  (counts, line) = each(([2, 0, 0, 4], ".culprit"), ([1, 1, 1, 1], ".no-culprit"))
+  (counts, line) = each(([2, 0, 0, 4], ".top-line"), ([1, 1, 1, 1], ".top-line-without-slip"))
   tab = open_at(width, height, "/?day=sunday&group=77")
   tab.click("Dash")
   watch_to_the_end(tab)
@@ -208,14 +208,18 @@ test "on every screen, whatever Tab reaches is in sight" {
   tab_to_and_fro(tab, "0 in Rose", "Lift the roofs")
   tab.focus("0 in Rose")
   type_keys(tab, "4 0 5 2 enter")
-  tab_to_and_fro(tab, css(".culprit"), css("#crossing-18"))
+  tab_to_and_fro(tab, css(".top-line"), css("#crossing-18"))
 }
 
 test "so is every slip of a verdict that has three stretches" {
   set_time_limit(5m)
   tab = answer_with_checks("0 0 2", "1 0 0", "2 0 2")
-  expect [1, 2, 3].all(number => tab.count(css("#stretch-{number} .suspect")) > 0)
-  tab_to_and_fro(tab, css("#stretch-1 li:first-child .suspect"), "Dare a friend with this group")
+  expect [1, 2, 3].all(number => tab.count(css("#stretch-{number} .listed-slip")) > 0)
+  tab_to_and_fro(
+    tab,
+    css("#stretch-1 li:first-child .listed-slip"),
+    "Dare a friend with this group",
+  )
 }
 
 fn tab_to_and_fro(tab: BrowserTab, first: Str, last: Str) {

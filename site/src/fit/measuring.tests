@@ -8,7 +8,7 @@ pub const window_shapes: List<(Int, Int)> = [
   (320, 568), (360, 640), (568, 320), (640, 360), (844, 390), (768, 1024), (1280, 570),
 ]
 
-pub const pause_and_words = ".paper button, .call-outs, .call-outs p"
+pub const pause_and_words = ".paper button, .spelled-out, .spelled-out p"
 
 pub fn window_box(width: Int, height: Int) -> BoundingBox {
   BoundingBox { x: 0.0, y: 0.0, width: F64(width), height: F64(height) }

@@ -43,8 +43,8 @@ pub view Briefing() {
     <input
       type="checkbox"
       role="switch"
-      checked={game.calls_out}
-      on.change={game.set_calls_out(checked)}
+      checked={game.is_spelling_out}
+      on.change={game.set_spelling_out(checked)}
     />
     "Spell out each crossing in words"
   </label>

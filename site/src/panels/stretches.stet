@@ -3,13 +3,15 @@ import icons { Icon }
 import ../game
 import ../rules/slips
 import ../rules/stretch { Stretch }
-import ./diagnosis { Suspects }
+import ./explanation { SlipList }
 
 pub view Stretches() {
-  for index, stretch in game.stretches key index { <Account number={index + 1} stretch={stretch}/> }
+  for index, stretch in game.stretches key index {
+    <StretchExplanation number={index + 1} stretch={stretch}/>
+  }
 }
 
-view Account(number: Int, stretch: Stretch) {
+view StretchExplanation(number: Int, stretch: Stretch) {
   live finding = slips.explain(game.visit, stretch)
   live is_last = number == game.stretches.size
   live start = if number == 1 { "empty towers" } else { "your count at check {number - 1}" }
@@ -40,7 +42,7 @@ view Account(number: Int, stretch: Stretch) {
         :unexplained => <strong>"No single slip explains this stretch."</strong>
       }
     </p>
-    if @finding is :slipped(found) { <Suspects found={found}/> }
+    if @finding is :slipped(found) { <SlipList found={found}/> }
   </section>
 }
 

@@ -11,7 +11,7 @@ with test_tabs
 // For each stretch, the slips that it offers, or else what it says in their place.
 fn findings(tab: BrowserTab) -> List<Text> {
   [1, 2, 3].map(number => {
-    slips = tab.texts(css("#stretch-{number} .suspect strong"))
+    slips = tab.texts(css("#stretch-{number} .listed-slip strong"))
     headline = tab.texts(css("#stretch-{number} .finding strong"))
     (if slips.is_empty() { headline } else { slips }).join(" ")
   })
@@ -29,7 +29,7 @@ test "three true counts make three right stretches, and earn the stars" {
   expect tab.texts(css("h3"))
     == ["Stretch 1 crossings 1 to 3", "Stretch 2 crossings 4 to 7", "Stretch 3 crossings 8 to 11"]
 
-  expect tab.count(css(".mistaken, .suspected")) == 0
+  expect tab.count(css(".mistaken, .has-listed-slip")) == 0
 }
 
 test "slips that the checks have ruled out are left out of the stretches, the top line and the chart" {
@@ -42,7 +42,8 @@ test "slips that the checks have ruled out are left out of the stretches, the to
     "Any one of these 2 would explain this stretch. Counting on from your count at check 2, with that slip alone, gives what you said.",
   ]
 
-  expect tab.count(css(".suspect")) == 2 and tab.texts(css(".suspected .ordinal")) == ["8", "9"]
+  expect tab.count(css(".listed-slip")) == 2
+    and tab.texts(css(".has-listed-slip .ordinal")) == ["8", "9"]
 }
 
 test "two slips in one go are both found, and the stretch between them is carried" {
@@ -73,7 +74,7 @@ test "each stretch says where it closed, and which count it was reckoned from" {
 test "a slip in the middle stretch is carried to the end, and plays when it's pressed" {
   tab = answer_with_checks("1 0 2", "3 1 0", "4 0 3")
   expect findings(tab) == ["Right.", "Did you count crossing 4 backward?", "Carried."]
-  tab.click(css(".suspect"))
+  tab.click(css(".listed-slip"))
   wait(10s)
   expect tab.is_visible("Crossing 4: 1 tourist out of Rose") and tab.value("Time") == "16079"
 }

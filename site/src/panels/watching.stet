@@ -16,15 +16,15 @@ pub view Watching() {
     "The bus is on its way"
     <progress max={game.round.length} value={game.round.time}></progress>
   </label>
-  <CallOuts/>
+  <SpelledOutCrossings/>
   <p class="muted tip">
     "Try saying the counts to yourself from left to right, like a phone number, and change it after each crossing."
   </p>
 }
 
 // The crossings that are under way. A screen reader is always told of them.
-view CallOuts() {
-  <div class="call-outs" class.sr-only={not game.calls_out} role="log">
+view SpelledOutCrossings() {
+  <div class="spelled-out" class.sr-only={not game.is_spelling_out} role="log">
     for index, crossing in game.visit.crossings
         if crossing.is_under_way(game.round.time)
         key index {

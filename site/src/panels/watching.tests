@@ -10,8 +10,9 @@ test "the crossings that are under way are put in words, which show if they were
   if is_asked_for { tab.click("Spell out each crossing in words") }
   tab.click("Let them in")
   wait(7s)
-  expect tab.texts(css(".call-outs p")) == ["1 tourist into Rose", "2 tourists from Rose to Fern"]
+  expect tab.texts(css(".spelled-out p")) == ["1 tourist into Rose", "2 tourists from Rose to Fern"]
   wait(3s)
-  expect tab.texts(css(".call-outs p")) == ["2 tourists from Rose to Fern", "1 tourist out of Rose"]
-  expect tab.count(css(".call-outs:not(.sr-only)")) == Int(is_asked_for)
+  expect tab.texts(css(".spelled-out p"))
+    == ["2 tourists from Rose to Fern", "1 tourist out of Rose"]
+  expect tab.count(css(".spelled-out:not(.sr-only)")) == Int(is_asked_for)
 }

@@ -36,8 +36,8 @@ span { display: flex; align-items: center; height: var(--lane) }
 .column.under-way { background: rgb(255 210 31 / 0.35) }
 .column[aria-current="true"] { box-shadow: inset 0 0 0 2px var(--gold) }
 .to-come .cell, .to-come .arrow { opacity: 0.45 }
-.suspected .ordinal { border-radius: 5px 5px 0 0; font-weight: 800; color: #3a2b33; background: #ffd21f }
-.suspected .ordinal::after { content: "?" }
+.has-listed-slip .ordinal { border-radius: 5px 5px 0 0; font-weight: 800; color: #3a2b33; background: #ffd21f }
+.has-listed-slip .ordinal::after { content: "?" }
 
 .check { flex: none; margin-inline: 2px; padding-inline: 4px; border-inline: 2px dashed var(--primary-text) }
 .check span { justify-content: center }

@@ -36,7 +36,7 @@ view Column(index: Int, crossing: Crossing) {
   <button
     class="plain column"
     class.under-way={crossing.is_under_way(game.round.time)}
-    class.suspected={game.suspects.any(slip => slip.index == index)}
+    class.has-listed-slip={game.listed_slips.any(slip => slip.index == index)}
     class.to-come={game.round.time < crossing.starts}
     id="crossing-{index + 1}"
     aria-label="Crossing {index + 1}: {words.describe(crossing)}, leaving {@spoken_counts}"

@@ -8,20 +8,20 @@ with test_tabs
 
 // The right answer is 2 0 3, and helpers.tests lists the crossings.
 
-test "a right answer gets no diagnosis" {
+test "a right answer gets no explanation" {
   tab = answer_known_group("2 0 3")
-  expect tab.count(css("h3, .suspect, .suspected")) == 0
+  expect tab.count(css("h3, .listed-slip, .has-listed-slip")) == 0
 }
 
 test "a missed crossing is named, and can be watched in the spotlight" {
   tab = answer_known_group("2 1 2")
   expect tab.texts(css("h3")) == ["One slip would explain it"]
-  expect tab.texts(css(".suspect strong")) == ["Did you miss crossing 10?"]
-  expect tab.texts(css(".suspect small"))
+  expect tab.texts(css(".listed-slip strong")) == ["Did you miss crossing 10?"]
+  expect tab.texts(css(".listed-slip small"))
     == ["1 tourist from Sun to Fern, while others were moving"]
-  expect tab.texts(css(".suspected .ordinal")) == ["10"]
+  expect tab.texts(css(".has-listed-slip .ordinal")) == ["10"]
 
-  tab.click(css(".suspect"))
+  tab.click(css(".listed-slip"))
   wait(10s)
   expect tab.value("Time") == "27393" and tab.is_visible("Crossing 10: 1 tourist from Sun to Fern")
   expect tab.count(css(".halo")) == 1
@@ -38,22 +38,22 @@ test "a missed crossing is named, and can be watched in the spotlight" {
 test "slips that can't be told apart are all offered" {
   tab = answer_known_group("0 0 3")
   expect tab.texts(css("h3")) == ["Any one of these 4 would explain it"]
-  expect tab.texts(css(".suspect strong")) == [
+  expect tab.texts(css(".listed-slip strong")) == [
     "Did you miss crossing 1?",
     "Did you count crossing 2 backward?",
     "Did you miss crossing 8?",
     "Did you count crossing 9 backward?",
   ]
 
-  expect tab.texts(css(".suspect small"))[0] == "2 tourists into Rose"
+  expect tab.texts(css(".listed-slip small"))[0] == "2 tourists into Rose"
 }
 
 test "a party that was miscounted by one is named, in its crossing's turn" {
   tab = answer_known_group("3 0 2")
-  expect tab.texts(css(".suspect strong"))
+  expect tab.texts(css(".listed-slip strong"))
     == ["Did you count crossing 3 as 1 tourist?", "Did you count crossing 11 as 1 tourist?"]
 
-  expect answer_known_group("3 0 3").texts(css(".suspect strong")) == [
+  expect answer_known_group("3 0 3").texts(css(".listed-slip strong")) == [
     "Did you count crossing 1 as 3 tourists?",
     "Did you miss crossing 4?",
     "Did you count crossing 8 as 3 tourists?",
@@ -64,7 +64,7 @@ test "no crossing is blamed when it would explain only part of the error" {
   // Missing crossing 10 would explain Sun and Fern, but Rose is wrong too.
   tab = answer_known_group("3 1 2")
   expect tab.texts(css("h2, h3")) == ["0 of 3 towers right", "No single slip explains it"]
-  expect tab.count(css(".suspect, .suspected")) == 0
+  expect tab.count(css(".listed-slip, .has-listed-slip")) == 0
 }
 
 // Whatever comes directly under the verdict's heading.
@@ -87,7 +87,7 @@ test "pressing the top line plays its crossing, as pressing it in the list does"
   tab = answer_with_checks("1 0 2", "3 1 0", "4 0 3")
   expect top_line(tab) == "Counting crossing 4 backward would explain your answer."
   expect tab.is_focused(css("h2"))
-  tab.click(each(css(".culprit"), css(".suspect")))
+  tab.click(each(css(".top-line"), css(".listed-slip")))
   expect tab.value("Time") == "11956"
   wait(10s)
   expect tab.is_visible("Crossing 4: 1 tourist out of Rose") and tab.value("Time") == "16079"
@@ -104,21 +104,21 @@ test "a listed slip is named and counted only if it alone gives the final answer
     ("0 0 2", "0 1 0", "2 0 2", 3, "No single slip explains your answer."),
   )
   tab = answer_with_checks(first, second, last)
-  expect tab.count(css(".suspect")) == listed and top_line(tab) == line
+  expect tab.count(css(".listed-slip")) == listed and top_line(tab) == line
 }
 
 test "the top line neither names nor counts a slip that was put right, though its stretch lists it" {
   // Rose is put right by check 2, and then goes wrong in the same way.
   tab = answer_with_checks("0 0 2", "1 1 0", "1 0 3")
   expect top_line(tab) == crossing_8_top_line
-  expect tab.texts(css("#stretch-1 .suspect strong"))
+  expect tab.texts(css("#stretch-1 .listed-slip strong"))
     == ["Did you count crossing 1 as 1 tourist?", "Did you miss crossing 2?"]
-  expect tab.texts(css("#stretch-3 .suspect strong"))
+  expect tab.texts(css("#stretch-3 .listed-slip strong"))
     == ["Did you count crossing 8 as 1 tourist?", "Did you miss crossing 9?"]
-  expect tab.count(css(".suspect")) == 4
-  expect tab.texts(css(".suspected .ordinal")) == ["1", "2", "8", "9"]
+  expect tab.count(css(".listed-slip")) == 4
+  expect tab.texts(css(".has-listed-slip .ordinal")) == ["1", "2", "8", "9"]
 
-  tab.click(css(".culprit"))
+  tab.click(css(".top-line"))
   expect tab.is_visible("Crossing 8: 2 tourists into Rose")
 }
 
@@ -132,7 +132,7 @@ test "if the only slips that give the answer were put right, the top line names 
   watch_to_the_first_check(tab)
   give_counts(tab, "1 0 4 0", "3 5 0 0", "2 0 0 3")
   expect top_line(tab) == "No single slip explains your answer." and tab.count(css("h2 + p")) == 1
-  expect tab.texts(css("#stretch-1 .suspect strong"))
+  expect tab.texts(css("#stretch-1 .listed-slip strong"))
     == ["Did you count crossing 2 backward?", "Did you count crossing 5 backward?"]
 }
 
@@ -154,7 +154,7 @@ test "a slip on the way to a perfect count is still listed, and marked on the ch
   tab = answer_with_checks("0 0 2", "1 1 0", "2 0 3")
   expect tab.texts(css("h2")) == ["All accounted for!"]
   expect top_line(tab) == "5 still indoors and 4 on the bus make 9."
-  expect tab.texts(css("#stretch-1 .suspect strong"))
+  expect tab.texts(css("#stretch-1 .listed-slip strong"))
     == ["Did you count crossing 1 as 1 tourist?", "Did you miss crossing 2?"]
-  expect tab.texts(css(".suspected .ordinal")) == ["1", "2"]
+  expect tab.texts(css(".has-listed-slip .ordinal")) == ["1", "2"]
 }

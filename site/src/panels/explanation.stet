@@ -6,15 +6,15 @@ import ../rules/slips { Slip, explain_answer }
 import ../words
 
 // The line under the verdict's heading.
-pub view Culprit(said: Answer) {
-  live found = explain_answer(game.visit, said, game.stretches, game.suspects)
+pub view TopLine(said: Answer) {
+  live found = explain_answer(game.visit, said, game.stretches, game.listed_slips)
   live others = @found.size - 1
 
   if @found.first() is some(slip) {
     counted =
       slip.kind.heads_counted(game.visit.crossings[slip.index]).with_noun("tourist", "tourists")
     <button
-      class="plain culprit"
+      class="plain top-line"
       aria-current={game.spotlit == slip.index}
       on.click={game.show(slip.index)}
     >
@@ -30,12 +30,13 @@ pub view Culprit(said: Answer) {
       <Icon name={icons.circle_play}/>
     </button>
   } else {
-    <p class="no-culprit">"No single slip explains your answer."</p>
+    <p class="top-line-without-slip">"No single slip explains your answer."</p>
   }
 }
 
-pub view Diagnosis() {
-  live count = game.suspects.size
+// After a wrong answer without radio checks, this comes under the marks.
+pub view WholeVisitExplanation() {
+  live count = game.listed_slips.size
 
   <section>
     if @count == 0 {
@@ -52,25 +53,25 @@ pub view Diagnosis() {
         }
       </h3>
       <p>"With that slip and no other, you’d get exactly your numbers."</p>
-      <Suspects found={game.suspects}/>
+      <SlipList found={game.listed_slips}/>
     }
   </section>
 }
 
-pub view Suspects(found: List<Slip>) {
+pub view SlipList(found: List<Slip>) {
   <ul>
-    for slip in found key slip.index { <li><Suspect slip={slip}/></li> }
+    for slip in found key slip.index { <li><ListedSlip slip={slip}/></li> }
   </ul>
 }
 
-view Suspect(slip: Slip) {
+view ListedSlip(slip: Slip) {
   live crossing = game.visit.crossings[slip.index]
   live counted = slip.kind.heads_counted(@crossing).with_noun("tourist", "tourists")
   live is_crowded =
     game.visit.crossings.any(other => other != @crossing and other.overlaps(@crossing))
 
   <button
-    class="plain suspect"
+    class="plain listed-slip"
     aria-current={game.spotlit == slip.index}
     on.click={game.show(slip.index)}
   >
