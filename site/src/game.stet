@@ -5,8 +5,7 @@ import ./rules/answer { Digit }
 import ./rules/round { Round }
 import ./rules/schedule { Schedule }
 import ./rules/sheet { Sheet }
-import ./rules/slips
-import ./rules/stretch
+import ./rules/slips { Explanation, explain_counts }
 import ./scene/timing
 import ./tour/pace { Pace }
 import ./tour/planner
@@ -42,14 +41,15 @@ pub var round = new_round()
 pub var sheet = blank_sheet()
 pub live reading = @sheet.read(@visit.group)
 
-// There are none until the final answer is in.
-pub live stretches = if @round.are_roofs_lifted() {
-  stretch.stretches(@schedule, @round.counts_given())
-} else {
-  []
-}
+// There are none until the final answer is in. They're a value of their own so that the explanation
+// isn't worked out again on each frame of the replay.
+live counts_given = @round.counts_given()
 
-pub live listed_slips = @stretches.flat_map(stretch => slips.explain(@visit, stretch).slips())
+pub live explanation = if @counts_given.is_empty() {
+  Explanation {}
+} else {
+  explain_counts(@schedule, @counts_given)
+}
 
 // The crossing that was last asked for. It's in the spotlight while the replay is at it.
 var last_shown: Int? = none

@@ -1,18 +1,14 @@
 // Says which slip would explain a wrong answer, or that no single one does.
 import icons { Icon }
 import ../game
-import ../rules/answer { Answer }
-import ../rules/slips { Slip, explain_answer }
+import ../rules/slips { Slip }
 import ../words
 
 // The line under the verdict's heading.
-pub view TopLine(said: Answer) {
-  live found = explain_answer(game.visit, said, game.stretches, game.listed_slips)
-  live others = @found.size - 1
+pub view TopLine(found: List<Slip>) {
+  live others = found.size - 1
 
-  if @found.first() is some(slip) {
-    counted =
-      slip.kind.heads_counted(game.visit.crossings[slip.index]).with_noun("tourist", "tourists")
+  if found.first() is some(slip) {
     <button
       class="plain top-line"
       aria-current={game.spotlit == slip.index}
@@ -22,7 +18,7 @@ pub view TopLine(said: Answer) {
         match slip.kind {
           :missed => "Missing crossing {slip.index + 1}"
           :reversed => "Counting crossing {slip.index + 1} backward"
-          :one_fewer | :one_more => "Counting crossing {slip.index + 1} as {counted}"
+          :one_fewer | :one_more => "Counting crossing {slip.index + 1} as {heads_counted(slip)}"
         }
         " would explain your answer."
         if @others > 0 { " So would {@others.with_noun("other", "others")}." }
@@ -35,8 +31,8 @@ pub view TopLine(said: Answer) {
 }
 
 // After a wrong answer without radio checks, this comes under the marks.
-pub view WholeVisitExplanation() {
-  live count = game.listed_slips.size
+pub view WholeVisitExplanation(found: List<Slip>) {
+  live count = found.size
 
   <section>
     if @count == 0 {
@@ -53,7 +49,7 @@ pub view WholeVisitExplanation() {
         }
       </h3>
       <p>"With that slip and no other, you’d get exactly your numbers."</p>
-      <SlipList found={game.listed_slips}/>
+      <SlipList found={found}/>
     }
   </section>
 }
@@ -66,7 +62,6 @@ pub view SlipList(found: List<Slip>) {
 
 view ListedSlip(slip: Slip) {
   live crossing = game.visit.crossings[slip.index]
-  live counted = slip.kind.heads_counted(@crossing).with_noun("tourist", "tourists")
   live is_crowded =
     game.visit.crossings.any(other => other != @crossing and other.overlaps(@crossing))
 
@@ -80,7 +75,8 @@ view ListedSlip(slip: Slip) {
         match slip.kind {
           :missed => "Did you miss crossing {slip.index + 1}?"
           :reversed => "Did you count crossing {slip.index + 1} backward?"
-          :one_fewer | :one_more => "Did you count crossing {slip.index + 1} as {@counted}?"
+          :one_fewer
+            | :one_more => "Did you count crossing {slip.index + 1} as {heads_counted(slip)}?"
         }
       </strong>
       <small>
@@ -90,4 +86,9 @@ view ListedSlip(slip: Slip) {
     </span>
     <Icon name={icons.circle_play}/>
   </button>
+}
+
+// What a miscounted party was taken for, such as "3 tourists".
+fn heads_counted(slip: Slip) -> Text {
+  slip.kind.heads_counted(game.visit.crossings[slip.index]).with_noun("tourist", "tourists")
 }

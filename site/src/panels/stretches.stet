@@ -1,19 +1,19 @@
 // After a go with radio checks, explains each stretch by itself.
 import icons { Icon }
 import ../game
-import ../rules/slips
+import ../rules/slips { Finding }
 import ../rules/stretch { Stretch }
 import ./explanation { SlipList }
 
 pub view Stretches() {
-  for index, stretch in game.stretches key index {
-    <StretchExplanation number={index + 1} stretch={stretch}/>
+  for index, stretch in game.explanation.stretches key index {
+    finding = game.explanation.findings[index]
+    <StretchExplanation number={index + 1} stretch={stretch} finding={finding}/>
   }
 }
 
-view StretchExplanation(number: Int, stretch: Stretch) {
-  live finding = slips.explain(game.visit, stretch)
-  live is_last = number == game.stretches.size
+view StretchExplanation(number: Int, stretch: Stretch, finding: Finding) {
+  live is_last = number == game.explanation.stretches.size
   live start = if number == 1 { "empty towers" } else { "your count at check {number - 1}" }
 
   <section id="stretch-{number}">
@@ -23,7 +23,7 @@ view StretchExplanation(number: Int, stretch: Stretch) {
       occasion={if @is_last { "At the bus" } else { "Check {number}" }}
     />
     <p class="finding">
-      match @finding {
+      match finding {
         :right => <strong class="right"><Icon name={icons.check}/> "Right."</strong>
         :carried => {
           <strong>"Carried."</strong>
@@ -42,7 +42,7 @@ view StretchExplanation(number: Int, stretch: Stretch) {
         :unexplained => <strong>"No single slip explains this stretch."</strong>
       }
     </p>
-    if @finding is :slipped(found) { <SlipList found={found}/> }
+    if finding is :slipped(found) { <SlipList found={found}/> }
   </section>
 }
 

@@ -22,7 +22,7 @@ pub view Verdict(said: Answer) {
     if @is_perfect { "All accounted for!" } else { "{@right} of {@towers.size} towers right" }
   </h2>
   if not @is_perfect {
-    <TopLine said={said}/>
+    <TopLine found={game.explanation.top_line}/>
   } else if game.has_save_failed {
     <p class="unsaved" role="alert">"Your stars couldn’t be saved on this device."</p>
   }
@@ -38,7 +38,7 @@ pub view Verdict(said: Answer) {
   if game.has_checks {
     <Stretches/>
   } else if not @is_perfect {
-    <WholeVisitExplanation/>
+    <WholeVisitExplanation found={game.explanation.listed}/>
     <button on.click={game.go_again_with_checks()}>"Another group, with radio checks"</button>
   }
   <Onward is_perfect={@is_perfect}/>

@@ -22,7 +22,7 @@ pub view Chart() {
     for index, crossing in game.visit.crossings key index {
       <Column index={index} crossing={crossing}/>
       if game.schedule.checks.find_where(check => check.after == index + 1) is some(check) {
-        <CheckColumn number={check + 1} stretch={game.stretches[check]}/>
+        <CheckColumn number={check + 1} stretch={game.explanation.stretches[check]}/>
       }
     }
   </div>
@@ -36,7 +36,7 @@ view Column(index: Int, crossing: Crossing) {
   <button
     class="plain column"
     class.under-way={crossing.is_under_way(game.round.time)}
-    class.has-listed-slip={game.listed_slips.any(slip => slip.index == index)}
+    class.has-listed-slip={game.explanation.listed.any(slip => slip.index == index)}
     class.to-come={game.round.time < crossing.starts}
     id="crossing-{index + 1}"
     aria-label="Crossing {index + 1}: {words.describe(crossing)}, leaving {@spoken_counts}"

@@ -1,7 +1,9 @@
-// Looks for the one slip of attention that would explain a wrong count.
+// Looks for the one slip of attention that would explain a wrong count. `explain_counts` goes from
+// the player's counts to all that the verdict says about them.
 import ./answer { Answer }
 import ./crossing { Crossing, tally }
 import ./place { Place }
+import ./schedule { Schedule }
 import ./stretch { Stretch }
 import ./visit { Visit }
 
@@ -18,7 +20,78 @@ pub fn Finding.slips(self) -> List<Slip> {
   if self is :slipped(found) { found } else { [] }
 }
 
-pub fn explain(visit: Visit, stretch: Stretch) -> Finding {
+pub data Explanation {
+  stretches: List<Stretch> = [],
+  // There's one for each stretch.
+  findings: List<Finding> = [],
+  // The slips of all those findings.
+  listed: List<Slip> = [],
+  // Those that explain the final answer, earliest first. A slip that explains its own stretch may
+  // account for only part of the final error, or have been put right since.
+  top_line: List<Slip> = [],
+}
+
+// `counts` has what was said at each check, and then the final answer.
+pub fn explain_counts(schedule: Schedule, counts: [Answer]) -> Explanation {
+  require counts.size == schedule.checks.size + 1
+
+  claim result.stretches == stretch.stretches(schedule, counts)
+  claim result.findings.size == result.stretches.size and every i, stretch in result.stretches {
+    result.findings[i] == explain(schedule.visit, stretch)
+  }
+
+  claim result.listed == result.findings.flat_map(finding => finding.slips())
+
+  // The top line has just the listed slips that alone give the final answer, in order.
+  spec answer = counts[counts.size - 1]
+  claim every slip in result.top_line {
+    result.listed.has(slip) and leads_to(schedule.visit, whole_go(schedule.visit, answer), slip)
+  }
+
+  claim if not answer.is_right(schedule.visit) {
+    every slip in result.listed {
+      if leads_to(schedule.visit, whole_go(schedule.visit, answer), slip)
+          and not was_right_after(schedule.visit, result.stretches, slip.index) {
+        result.top_line.has(slip)
+      }
+    }
+  }
+
+  claim every i in 1..result.top_line.size {
+    result.top_line[i - 1].index < result.top_line[i].index
+  }
+
+  // Nobody is sent to study a crossing after which they gave a true count.
+  claim every slip in result.top_line {
+    not was_right_after(schedule.visit, result.stretches, slip.index)
+  }
+
+  // Whatever went wrong on the way, nothing is blamed for an answer that's right.
+  claim if answer.is_right(schedule.visit) { result.top_line.is_empty() }
+
+  visit = schedule.visit
+  stretches = stretch.stretches(schedule, counts)
+  findings = stretches.map(stretch => explain(visit, stretch))
+  listed = findings.flat_map(finding => finding.slips())
+  fitting = slips_giving(visit, counts[counts.size - 1])
+  top_line = fitting.filter(slip => listed.has(slip) and not is_put_right(visit, stretches, slip))
+  prove every i in 1..top_line.size { top_line[i - 1].index < top_line[i].index }
+  prove if not answer.is_right(visit) {
+    every slip in listed {
+      if leads_to(visit, whole_go(visit, answer), slip) { fitting.has(slip) }
+    }
+  }
+
+  prove every slip in listed {
+    if fitting.has(slip) and not was_right_after(visit, stretches, slip.index) {
+      top_line.has(slip)
+    }
+  }
+
+  Explanation { stretches, findings, listed, top_line }
+}
+
+fn explain(visit: Visit, stretch: Stretch) -> Finding {
   require stretch.end <= visit.crossings.size
 
   // Nobody who was right is told that they slipped, whatever they said before.
@@ -50,45 +123,16 @@ pub fn explain(visit: Visit, stretch: Stretch) -> Finding {
   if found.is_empty() { :unexplained } else { :slipped(found) }
 }
 
-// Those of the `listed` slips that explain the final answer, earliest first. A slip that explains
-// its own stretch may account for only part of the final error, or have been put right since.
-pub fn explain_answer(
-  visit: Visit,
-  said: Answer,
-  stretches: [Stretch],
-  listed: [Slip],
-) -> List<Slip> {
-  require stretches.all(stretch => stretch.end <= visit.crossings.size)
-  claim every slip in result {
-    listed.has(slip) and leads_to(visit, whole_go(visit, said), slip)
-  }
-
-  // Nobody is sent to study a crossing after which they gave a true count.
-  claim every slip in result { not was_right_after(visit, stretches, slip.index) }
-
-  claim if not said.is_right(visit) {
-    every slip in listed {
-      if leads_to(visit, whole_go(visit, said), slip)
-          and not was_right_after(visit, stretches, slip.index) {
-        result.has(slip)
-      }
-    }
+// Every slip that alone gives a wrong final answer, whatever was said at the checks.
+fn slips_giving(visit: Visit, answer: Answer) -> List<Slip> {
+  claim every slip: Slip {
+    result.has(slip)
+      == (not answer.is_right(visit) and leads_to(visit, whole_go(visit, answer), slip))
   }
 
   claim every i in 1..result.size { result[i - 1].index < result[i].index }
 
-  // Whatever went wrong on the way, nothing is blamed for an answer that's right.
-  claim if said.is_right(visit) { result.is_empty() }
-
-  whole = whole_go(visit, said)
-  fitting = explain(visit, whole).slips()
-  prove every slip in listed {
-    if not said.is_right(visit) and leads_to(visit, whole, slip) {
-      fitting.has(Slip { index: slip.index, kind: slip.kind })
-    }
-  }
-
-  fitting.filter(slip => listed.has(slip) and not is_put_right(visit, stretches, slip))
+  explain(visit, whole_go(visit, answer)).slips()
 }
 
 fn is_put_right(visit: Visit, stretches: [Stretch], slip: Slip) -> Bool {

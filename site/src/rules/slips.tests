@@ -2,7 +2,6 @@ import ../tour/planner
 import ../tour/week { Day }
 import ./answer { Digit }
 import ./castle { Castle, Route }
-import ./schedule { Schedule }
 
 // This leaves 3 on the lawn, 3 in Rose, 3 in Sun and 1 in Fern.
 fn sample() -> Visit {
@@ -31,9 +30,10 @@ fn sample() -> Visit {
 
 fn slips_for(rose: Digit, sun: Digit, fern: Digit) -> List<(Int, SlipKind)> {
   said = Answer.of(10, [rose, sun, fern, 0]) else panic("that's more than the group")
-  whole = stretch.stretches(Schedule.without_checks(sample()), [said])[0]
-  explain(sample(), whole).slips().map(slip => (slip.index, slip.kind))
+  as_pairs(explain_counts(Schedule.without_checks(sample()), [said]).listed)
 }
+
+fn as_pairs(slips: [Slip]) -> List<(Int, SlipKind)> { slips.map(slip => (slip.index, slip.kind)) }
 
 test "a right answer needs no explanation" { expect slips_for(3, 3, 1) == [] }
 
@@ -61,15 +61,29 @@ test "all the slips that give the same error are offered" {
   expect slips_for(5, 1, 1) == [(1, :reversed), (2, :missed), (4, :reversed)]
 }
 
+// The true counts at the checks are 7 1 0 and 5 2 1.
+fn explain_4_2_1(first: [Digit; 4], second: [Digit; 4]) -> Explanation {
+  counts = [first, second, [4, 2, 1, 0]].map(digits => {
+    Answer.of(10, digits) else panic("that's more than the group")
+  })
+
+  explain_counts(Schedule.with_checks(sample()), counts)
+}
+
 test "only a listed slip that accounts for the whole error explains an answer" {
-  said = Answer.of(10, [4, 2, 1, 0]) else panic("that's more than the group")
-  (early, late) = (Slip { index: 1, kind: :missed }, Slip { index: 4, kind: :missed })
-  beside_the_point = [Slip { index: 2, kind: :missed }, Slip { index: 3, kind: :missed }]
-  stretches = stretch.stretches(Schedule.without_checks(sample()), [said])
-  expect explain_answer(sample(), said, stretches, [late, beside_the_point[0], early, late])
-    == [early, late]
-  expect explain_answer(sample(), said, stretches, beside_the_point) == []
-  expect explain_answer(sample(), said, stretches, []) == []
+  // Missing crossing 4 gives this answer too, but no stretch lists it.
+  two_of_three = explain_4_2_1([8, 0, 0, 0], [7, 0, 1, 0])
+  expect as_pairs(two_of_three.top_line) == [(1, :missed), (2, :one_fewer)]
+
+  beside_the_point = [
+    explain_4_2_1([7, 1, 0, 0], [7, 0, 1, 0]),
+    explain_4_2_1([7, 1, 0, 0], [5, 3, 0, 0]),
+  ]
+  expect beside_the_point.map(one => as_pairs(one.listed)) == [[(2, :missed)], [(3, :missed)]]
+  expect beside_the_point.all(one => one.top_line == [])
+
+  none_listed = explain_4_2_1([0, 0, 0, 0], [0, 0, 0, 0])
+  expect none_listed.listed == [] and none_listed.top_line == []
 }
 
 test "a crossing that explains only part of the error isn't offered" {
@@ -126,8 +140,9 @@ test "a player who makes one slip in any stretch is offered it there, and blamed
     counts.push(as_answer(visit, count_on(visit, so_far, slip)) else return)
   }
 
-  for stretch in stretch.stretches(schedule, counts) {
-    finding = explain(visit, stretch)
+  explanation = explain_counts(schedule, counts)
+  for i, stretch in explanation.stretches {
+    finding = explanation.findings[i]
     if slip.index >= stretch.end {
       expect finding == :right
     } else if slip.index < stretch.first {
@@ -170,10 +185,12 @@ test "the slips that explain an answer are the listed ones that give it, with no
   if recovers { counts[1] = truths[1] }
 
   said = counts[2]
-  stretches = stretch.stretches(schedule, counts)
-  listed = stretches.flat_map(stretch => explain(visit, stretch).slips())
+  explanation = explain_counts(schedule, counts)
+  listed = stretch.stretches(schedule, counts).flat_map(stretch => explain(visit, stretch).slips())
+  expect explanation.listed == listed
+
   whole = Stretch { first: 0, end: day.crossings, previous: empty, closing: said }
-  expect explain_answer(visit, said, stretches, listed) == listed.filter(
+  expect explanation.top_line == listed.filter(
     slip => count_on(visit, whole, slip) == Place.all.map(place => said.at(place))
       and [0, 1].all(check => slip.index >= ends[check + 1] or counts[check] != truths[check])
   )
