@@ -1,6 +1,6 @@
 // The game's state, and all that changes it.
-import router
 import storage
+import ./link
 import ./rules/answer { Digit }
 import ./rules/round { Round }
 import ./rules/schedule { Schedule }
@@ -22,12 +22,11 @@ live saved = storage.slot("progress", Progress(), shows_notice: false)
 pub live earned = @saved.value
 pub live has_save_failed = @saved.has_failed
 
-// A link can name a day and a group, and turn the checks on. Anything else in it is ignored.
-pub var day = Day.from_name(router.query("day") else "") else @earned.first_unwon() else Day.sunday
-pub var seed = (router.query("group") else "").to_int() else Random.below(seed_count)
+pub var day = link.day() else @earned.first_unwon() else Day.sunday
+pub var seed = link.seed() else Random.below(seed_count)
 pub var pace = Pace.stroll
 pub var is_spelling_out = false
-pub var has_checks = router.query("radio") == "on"
+pub var has_checks = link.has_checks()
 live planned = planner.plan(@day, @seed)
 
 pub live schedule = if @has_checks {
@@ -68,8 +67,7 @@ fn is_at(index: Int) -> Bool {
 
 // Gives up whatever is going on, and brings a new group to this day's castle.
 pub fn go_to(chosen: Day) {
-  // A reload would otherwise bring back what the link named.
-  if ["day", "group", "radio"].any(name => router.query(name) is not none) { router.replace("?") }
+  link.forget()
   @last_shown = none
   @day = chosen
   @seed = Random.below(seed_count)

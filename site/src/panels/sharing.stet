@@ -1,7 +1,7 @@
-import browser
 import icons { Icon }
 import widgets/toasts
 import ../game
+import ../link
 
 // The browser's clipboard is behind a port, so that a test can have it refuse.
 pub port Copier {
@@ -26,13 +26,11 @@ pub view ShareButton() {
 action copy_link() {
   skip if running
 
-  page_address = "{window.location.origin}{window.location.pathname}"
-  radio = if game.has_checks { "&radio=on" } else { "" }
-  link = "{page_address}?day={game.day.name}&group={game.seed}{radio}"
-  if await Copier.write(link) == :copied {
+  address = link.to_group(game.day, game.seed, game.has_checks)
+  if await Copier.write(address) == :copied {
     notify("Link copied. Your friend will see the very same crossings.", :success, 5s)
   } else {
-    notify("This browser wouldn’t copy the link, which is {link}", :error, 0s)
+    notify("This browser wouldn’t copy the link, which is {address}", :error, 0s)
   }
 }
 
