@@ -61,10 +61,3 @@
 /* A panel's buttons. Where they stick to its foot, what takes the focus is scrolled this far clear. */
 :root { --clear-of-actions: 62px }
 .actions { bottom: 0; z-index: 1; display: flex; gap: 6px; padding-block: 6px; background: var(--paper) }
-
-/* The clipboard is always under the castle or to its right, so a notice at the top left is clear of it as
-   long as it's no taller than the castle. It gets out of the way of the walkers. */
-.toasts { --toasts-inset: 4px auto auto 4px; width: 220px; font-size: 0.8rem }
-.toast { max-height: calc(var(--stage-limit) - 4px); margin: 0; overflow-y: auto; align-items: safe center }
-.toast > :is(button:empty, kbd) { display: none }
-.app:has(main.watching) .toast { visibility: hidden }

@@ -1,11 +1,10 @@
 import icons { Icon }
-import widgets/toasts
 import ./commands
 import ./game
 import ./help { Help }
 import ./panels/briefing { Briefing }
 import ./panels/question { Question }
-import ./panels/sharing { BrowserCopier, Copier }
+import ./panels/sharing { BrowserCopier, Copier, LinkNotice }
 import ./panels/stars { StarRow }
 import ./panels/verdict { Verdict }
 import ./panels/watching { Watching }
@@ -48,7 +47,7 @@ view Page() {
       if @is_reviewing { <Replay/> }
     </main>
     if commands.is_help_open { <Help/> }
-    <toasts.ToastList/>
+    <LinkNotice/>
   </div>
 }
 

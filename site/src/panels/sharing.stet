@@ -34,8 +34,13 @@ action copy_link() {
   }
 }
 
+// Where `notify` shows its notice. That outlasts the verdict, so the page draws this.
+pub view LinkNotice() {
+  <toasts.ToastList class="link-notice" class.out-of-the-way={game.round.phase == :watching}/>
+}
+
 // Each notice replaces the last, so they never pile up. Only a toast that has a button goes when
-// its caller is stopped, so this has a blank one, which style.css hides.
+// its caller is stopped, so this has a blank one, which sharing.css hides.
 action notify(text: Text, kind: toasts.Kind, duration: Duration) {
   restart if running
 

@@ -66,6 +66,13 @@ test "a link that couldn't be copied is shown until it's dismissed, once"
   expect tab.count(css(".toast")) == 0
 }
 
+test "someone at a keyboard isn't told of a key for the notice's blank button" {
+  tab = answer_known_group("2 0 3")
+  tab.press_in("Dare a friend with this group", "enter")
+  expect tab.is_visible(css(".toast")) and tab.count(css(".toast > kbd")) == 1
+  expect not tab.is_visible(css(".toast > kbd"))
+}
+
 test "a notice is hidden while the tourists walk or are paused, and is back at the sheet"
     with Copier = FakeCopier { is_willing: false } {
   tab = answer_known_group("2 0 3")
