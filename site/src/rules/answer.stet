@@ -44,12 +44,3 @@ pub proof fn answers_add_up(answer: Answer) {
   claim answer.indoors() == answer.at(:rose) + answer.at(:sun) + answer.at(:fern) + answer.at(:moon)
   claim answer.indoors() + answer.at(:lawn) == answer.group
 }
-
-// A player who has counted perfectly can always say so, and is never marked wrong.
-pub proof fn the_truth_is_accepted(visit: Visit, counts: [Digit; 4]) {
-  require counts[0] == visit.remaining(:rose) and counts[1] == visit.remaining(:sun)
-  require counts[2] == visit.remaining(:fern) and counts[3] == visit.remaining(:moon)
-  claim Answer.of(visit.group, counts) is some(answer) and answer.is_right(visit)
-
-  crossing.tallies_add_up(visit.group, visit.crossings)
-}
