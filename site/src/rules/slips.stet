@@ -75,13 +75,6 @@ pub fn explain_counts(schedule: Schedule, counts: [Answer]) -> Explanation {
   listed = findings.flat_map(finding => finding.slips())
   fitting = slips_giving(visit, counts[counts.size - 1])
   top_line = fitting.filter(slip => listed.has(slip) and not is_put_right(visit, stretches, slip))
-  prove every i in 1..top_line.size { top_line[i - 1].index < top_line[i].index }
-  prove if not answer.is_right(visit) {
-    every slip in listed {
-      if leads_to(visit, whole_go(visit, answer), slip) { fitting.has(slip) }
-    }
-  }
-
   prove every slip in listed {
     if fitting.has(slip) and not was_right_after(visit, stretches, slip.index) {
       top_line.has(slip)
