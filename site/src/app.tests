@@ -3,6 +3,19 @@ import ./helpers { answer_known_group, clock }
 
 with test_tabs
 
+test "the example in README.md runs as it's shown" {
+  tab = answer_known_group("2 1 2")
+  expect tab.texts(css("h2, .top-line, .total")) == [
+    "1 of 3 towers right",
+    "Missing crossing 10 would explain your answer.",
+    "5 still indoors and 4 on the bus make 9.",
+  ]
+
+  expect tab.texts(css(".marks strong")) == ["2", "0", "3"]
+  tab.click(css(".top-line"))
+  expect tab.is_visible("Crossing 10: 1 tourist from Sun to Fern")
+}
+
 test "each day has its own castle" {
   tab = open_tab("/")
   expect tab.texts(css(".roof .name")) == ["Rose", "Sun"]
